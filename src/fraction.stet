@@ -1,0 +1,173 @@
+// Exact fractions of any size. The best allocation can divide an hour into parts such as thirds,
+// and rounding those could break a cap or hide a shortfall.
+import big
+
+// Each number has just one form, so `==` compares values: it's in lowest terms, its denominator is
+// positive, and it's only large if it doesn't fit in the small form.
+pub type Fraction { form: Form }
+
+pub Fraction is Equal
+
+// Nearly every number is small, and arithmetic on those allocates nothing.
+type Form = small(Numerator, Denominator) | large(Frozen<Large>)
+type Numerator = Int where it > Int.min_value()
+type Denominator = Int where it > 0
+data Large { numerator: big.Integer, denominator: big.Integer }
+
+pub fn Fraction.new(numerator: Int, denominator: Int = 1) -> Fraction {
+  require denominator > 0
+
+  reduce(numerator, denominator)
+}
+
+pub fn zero() -> Fraction { Fraction { form: :small(0, 1) } }
+
+pub fn one() -> Fraction { Fraction { form: :small(1, 1) } }
+
+pub fn total<T: Any>(items: [T], amount: fn(T) -> Fraction) -> Fraction {
+  var sum = zero()
+  for item in items { sum = sum.add(amount(item)) }
+  sum
+}
+
+pub fn Fraction.sign(self) -> Int {
+  match @form {
+    :small(numerator, _) => numerator.sign()
+    :large(large) => large.numerator.sign()
+  }
+}
+
+pub fn Fraction.is_zero(self) -> Bool { @sign() == 0 }
+
+pub fn Fraction.is_positive(self) -> Bool { @sign() > 0 }
+
+pub fn Fraction.is_negative(self) -> Bool { @sign() < 0 }
+
+pub fn Fraction.exceeds(self, other: Fraction) -> Bool {
+  if @form is :small(a, b) and other.form is :small(c, d) { return i128(a) * d > i128(c) * b }
+  @sub(other).is_positive()
+}
+
+pub fn Fraction.min(self, other: Fraction) -> Fraction {
+  if @exceeds(other) { other } else { self }
+}
+
+pub fn Fraction.max(self, other: Fraction) -> Fraction {
+  if @exceeds(other) { self } else { other }
+}
+
+pub fn Fraction.neg(self) -> Fraction {
+  match @form {
+    :small(numerator, denominator) => Fraction { form: :small(-numerator, denominator) }
+    :large(large) => reduce_large(large.numerator.neg(), large.denominator)
+  }
+}
+
+pub fn Fraction.add(self, other: Fraction) -> Fraction {
+  if @form is :small(a, b) and other.form is :small(c, d) {
+    if b == d { return reduce(i128(a) + c, b) }
+    return reduce(i128(a) * d + i128(c) * b, i128(b) * d)
+  }
+
+  x = @widen()
+  y = other.widen()
+  numerator = x.numerator.mul(y.denominator).add(y.numerator.mul(x.denominator))
+  reduce_large(numerator, x.denominator.mul(y.denominator))
+}
+
+pub fn Fraction.sub(self, other: Fraction) -> Fraction { @add(other.neg()) }
+
+pub fn Fraction.mul(self, other: Fraction) -> Fraction {
+  if @form is :small(a, b) and other.form is :small(c, d) {
+    return reduce(i128(a) * c, i128(b) * d)
+  }
+
+  x = @widen()
+  y = other.widen()
+  reduce_large(x.numerator.mul(y.numerator), x.denominator.mul(y.denominator))
+}
+
+pub fn Fraction.div(self, divisor: Fraction) -> Fraction {
+  require not divisor.is_zero()
+
+  reciprocal = match divisor.form {
+    :small(a, b) => reduce(b * a.sign(), a.abs())
+    :large(x) => reduce_large(x.denominator.mul_int(x.numerator.sign()), x.numerator.abs())
+  }
+
+  @mul(reciprocal)
+}
+
+// Shows the exact value, as 7.25 if a decimal can, and otherwise as 7 1/3.
+pub Fraction is Shown {
+  fn text(self) -> Text {
+    if @is_negative() { return "-{@neg()}" }
+
+    x = @widen()
+    split = divide(x.numerator, x.denominator)
+    if split.remainder.is_zero() { return "{split.quotient}" }
+
+    if decimal_places(split.remainder, x.denominator) is some(places) {
+      return "{split.quotient}.{places}"
+    }
+
+    part = "{split.remainder}/{x.denominator}"
+    if split.quotient.is_zero() { part } else { "{split.quotient} {part}" }
+  }
+}
+
+// Returns the digits after the point, or none if they never end.
+fn decimal_places(numerator: big.Integer, denominator: big.Integer) -> Text? {
+  var digits = "", rest = numerator
+
+  // If they end, each digit takes a factor of 2 or 5, and so at least a bit, from the denominator.
+  for _ in 0..denominator.magnitude.bit_length() {
+    step = divide(rest.mul_int(10), denominator)
+    digits.add("{step.quotient}")
+    if step.remainder.is_zero() { return digits }
+    rest = step.remainder
+  }
+
+  none
+}
+
+fn Fraction.widen(self) -> Large {
+  match @form {
+    :small(a, b) => Large {
+      numerator: big.Integer.from_int(a),
+      denominator: big.Integer.from_int(b),
+    }
+    :large(large) => Large { numerator: large.numerator, denominator: large.denominator }
+  }
+}
+
+fn reduce(numerator: i128, denominator: i128) -> Fraction {
+  if small_parts(Int.of(numerator), Int.of(denominator)) is some((a, b)) {
+    if b == 1 { return Fraction { form: :small(a, 1) } }
+    common = a.gcd(b)
+    return Fraction { form: :small(a / common, b / common) }
+  }
+
+  reduce_large(big.Integer.from_i128(numerator), big.Integer.from_i128(denominator))
+}
+
+fn reduce_large(numerator: big.Integer, denominator: big.Integer) -> Fraction {
+  common = numerator.magnitude.gcd(denominator.magnitude).to_integer()
+  lowest = Large {
+    numerator: divide(numerator, common).quotient,
+    denominator: divide(denominator, common).quotient,
+  }
+
+  match small_parts(lowest.numerator.to_int(), lowest.denominator.to_int()) {
+    some((a, b)) => Fraction { form: :small(a, b) }
+    none => Fraction { form: :large(Frozen.of(lowest)) }
+  }
+}
+
+fn small_parts(numerator: Int?, denominator: Int?) -> (Numerator, Denominator)? {
+  (try Numerator.of(try numerator), try Denominator.of(try denominator))
+}
+
+fn divide(dividend: big.Integer, divisor: big.Integer) -> big.Division {
+  dividend.div_rem_floor(divisor) else panic("a denominator is never zero")
+}
