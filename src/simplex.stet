@@ -1,0 +1,241 @@
+// Divides supplies among uses so as to leave the least shortfall, by the simplex method in exact
+// arithmetic. It knows nothing of trainees.
+//
+// A problem has rows, which are demands or limits, and supplies. A use is a list of rows: each unit
+// that's put to that use adds one to all of them. A supply may have too many uses to list, so the
+// solver puts a price on each row and asks the caller for the use that's worth the most.
+//
+// A long log has many supplies, so they're kept out of the matrix (Dantzig and Van Slyke's
+// "generalized upper bounding"). Each supply has a main use, which takes whatever its other uses
+// leave, and those others are measured by how they differ from it.
+import random
+import ./fraction { Fraction, one, total, zero }
+
+pub type Row = demand(Fraction) | limit(Fraction)
+
+// The part of a supply that's put to one use.
+pub data Portion { rows: List<Size>, amount: Fraction }
+
+pub data Solution {
+  portions: List<List<Portion>>,  // Those of each supply, without the part that's left over.
+  prices: List<Fraction>,  // The shortfall that would be saved if a use added one more to each row.
+}
+
+// `best_use` takes a supply and the prices, and returns a use of that supply with the most `worth`,
+// which may be the empty one. No amount may be negative.
+pub fn solve(
+  rows: [Row],
+  supplies: [Fraction],
+  best_use: fn(Size, [Fraction]) -> List<Size>,
+) -> Solution {
+  var basis = Basis(rows, supplies), supply = 0, settled = 0
+
+  // Visit the supplies in turn, until a whole round finds nothing better.
+  while settled < supplies.size {
+    candidate = Variable.use(supply, best_use(supply, basis.prices))
+    if basis.gain(candidate).is_positive() {
+      basis.enter(candidate)
+      while basis.gainful_slack(rows) is some(slack) { basis.enter(slack) }
+      settled = 0
+    } else {
+      settled += 1
+    }
+
+    supply = (supply + 1) % supplies.size
+  }
+
+  basis.into_solution()
+}
+
+pub fn worth(use: [Size], prices: [Fraction]) -> Fraction { total(use, row => prices[row]) }
+
+type Variable =
+  | use(supply: Size, rows: List<Size>)
+  | shortfall(row: Size)  // What a demand lacks, which is the only thing that has a cost.
+  | surplus(row: Size)    // What a demand gets beyond its amount.
+  | room(row: Size)       // What's left of a limit.
+
+// A vector without its zeros.
+type Sparse = Map<Size, Fraction>
+
+// The variables that may be above zero: one in a slot for each row, and each supply's main use.
+type Basis {
+  slots: List<Slot>,
+  main_uses: List<Portion>,
+  inverse: List<Sparse>,  // The inverse of the slots' matrix, by row and then by slot.
+  prices: List<Fraction>,
+  tie_breaker: random.Rng,
+}
+
+type Slot { variable: Variable, amount: Fraction }
+
+// How fast each slot and each main use shrinks as another variable grows.
+type Rates { slots: Sparse, main_uses: Sparse }
+
+type Place = slot(Size) | main_use(Size)
+
+// Starts with nothing used, and so with every demand short.
+fn Basis.new(rows: [Row], supplies: [Fraction]) -> Basis {
+  Basis {
+    slots: List.filled_by(rows.size, row => match rows[row] {
+      :demand(amount) => Slot { variable: :shortfall(row), amount }
+      :limit(amount) => Slot { variable: :room(row), amount }
+    }),
+    main_uses: supplies.map(amount => Portion { rows: [], amount }),
+    inverse: List.filled_by(rows.size, row => Map.of_pairs([(Size(row), one())])),
+    prices: rows.map(row => if row is :demand(_) { one() } else { zero() }),
+    tie_breaker: random.new(0),
+  }
+}
+
+// Returns how much the total shortfall drops for each unit of this variable.
+fn Basis.gain(self, variable: Variable) -> Fraction {
+  match variable {
+    :use(supply, rows) => worth(rows, @prices).sub(worth(@main_uses[supply].rows, @prices))
+    :shortfall(row) => @prices[row].sub(one())
+    :surplus(row) => @prices[row].neg()
+    :room(row) => @prices[row]
+  }
+}
+
+// Returns a variable that has a gain and isn't a use, if there is one.
+fn Basis.gainful_slack(self, rows: [Row]) -> Variable? {
+  for row, price in @prices {
+    match rows[row] {
+      :demand(_) if price.is_negative() => return :surplus(row)
+      :demand(_) if price.exceeds(one()) => return :shortfall(row)
+      :limit(_) if price.is_positive() => return :room(row)
+      else => {}
+    }
+  }
+
+  none
+}
+
+// Raises a variable until another one reaches zero, and puts it in that one's place.
+fn Basis.enter(edit self, variable: Variable) {
+  rates = @rates(variable)
+  (leaving, amount) = @first_to_run_out(rates)
+  for slot, rate in rates.slots {
+    @slots[slot].amount = @slots[slot].amount.sub(rate.mul(amount))
+  }
+
+  for supply, rate in rates.main_uses {
+    @main_uses[supply].amount = @main_uses[supply].amount.sub(rate.mul(amount))
+  }
+
+  match leaving {
+    :slot(slot) => @pivot(slot, Slot { variable, amount })
+    :main_use(supply) => @replace_main_use(supply, Slot { variable, amount })
+  }
+}
+
+fn Basis.rates(self, variable: Variable) -> Rates {
+  slots = @slot_rates(variable)
+  var main_uses = Sparse()
+  if variable is :use(supply, _) { main_uses[supply] = one() }
+  for slot, rate in slots {
+    if @slots[slot].variable is :use(supply, _) { add_at(edit main_uses, supply, rate.neg()) }
+  }
+
+  Rates { slots, main_uses }
+}
+
+fn Basis.slot_rates(self, variable: Variable) -> Sparse {
+  var rates = Sparse()
+  match variable {
+    :use(supply, rows) => {
+      for row in rows { add_scaled(edit rates, @inverse[row], one()) }
+      for row in @main_uses[supply].rows { add_scaled(edit rates, @inverse[row], one().neg()) }
+    }
+    :shortfall(row) | :room(row) => add_scaled(edit rates, @inverse[row], one())
+    :surplus(row) => add_scaled(edit rates, @inverse[row], one().neg())
+  }
+
+  rates
+}
+
+// Returns the first variable to reach zero, and how far the entering one has grown by then.
+fn Basis.first_to_run_out(edit self, rates: Rates) -> (Place, Fraction) {
+  var shrinking = List<(Place, Fraction)>()
+  for slot, rate in rates.slots {
+    if rate.is_positive() { shrinking.push((:slot(slot), @slots[slot].amount.div(rate))) }
+  }
+
+  for supply, rate in rates.main_uses {
+    if rate.is_positive() {
+      shrinking.push((:main_use(supply), @main_uses[supply].amount.div(rate)))
+    }
+  }
+
+  var least = (shrinking.first() else panic("a shortfall can't drop forever")).1
+  for (_, amount) in shrinking { least = least.min(amount) }
+  shrinking.retain(((_, amount)) => amount == least)
+
+  // Ties are common, and a fixed preference among them could go around in a circle forever. The
+  // generator has a fixed seed, so the same problem still gets the same solution.
+  shrinking[@tie_breaker.below(shrinking.size)]
+}
+
+// Replaces a main use that has run out.
+fn Basis.replace_main_use(edit self, supply: Size, entering: Slot) {
+  others = List
+    .filled_by(@slots.size, slot => Size(slot))
+    .filter(slot => @slots[slot].variable is :use(owner, _) and owner == supply)
+  heir = others.first() else {
+    @main_uses[supply] = entering.portion()
+    return
+  }
+
+  // Another use of the supply becomes the main one. That changes what the supply's slots are
+  // measured from, and frees a slot for the entering variable.
+  @main_uses[supply] = @slots[heir].portion()
+  for edit column in @inverse {
+    sum = total(others, slot => column.get(slot) else zero())
+    column.swap_remove(heir)
+    add_at(edit column, heir, sum.neg())
+  }
+
+  @pivot(heir, entering)
+}
+
+// Puts a variable in a slot, and brings the inverse and the prices up to date.
+fn Basis.pivot(edit self, slot: Size, entering: Slot) {
+  gain = @gain(entering.variable)
+  rates = @slot_rates(entering.variable)
+  for row, edit column in @inverse {
+    factor = (column.get(slot) else continue).div(rates[slot])
+    add_scaled(edit column, rates, factor.neg())
+    column[slot] = factor
+    @prices[row] = @prices[row].sub(gain.mul(factor))
+  }
+
+  @slots[slot] = entering
+}
+
+fn Basis.into_solution(take self) -> Solution {
+  var portions = @main_uses.map(main_use => List.filled(1, main_use))
+  for slot in @slots {
+    if slot.variable is :use(supply, _) { portions[supply].push(slot.portion()) }
+  }
+
+  for edit list in portions {
+    list.retain(it => it.amount.is_positive() and not it.rows.is_empty())
+  }
+
+  Solution { portions, prices: @prices }
+}
+
+fn Slot.portion(self) -> Portion {
+  :use(_, rows) = @variable else panic("only a use can take the place of a use")
+  Portion { rows, amount: @amount }
+}
+
+fn add_scaled(edit vector: Sparse, other: Sparse, factor: Fraction) {
+  for at, value in other { add_at(edit vector, at, value.mul(factor)) }
+}
+
+fn add_at(edit vector: Sparse, at: Size, amount: Fraction) {
+  sum = (vector.get(at) else zero()).add(amount)
+  if sum.is_zero() { vector.swap_remove(at) } else { vector[at] = sum }
+}
