@@ -1,0 +1,111 @@
+// The ways that the rules allow an hour to be used, in the solver's terms.
+//
+// An hour is credited through some of the areas that its entry names. It counts toward those and
+// the areas above them, as far as exclusivity allows. If it's prior credit, it also uses up the cap
+// of each of those areas and each above them, but only once, however many subareas it fills.
+import ./fraction { Fraction, zero }
+import ./requirements { Tree }
+import ./simplex { Row }
+
+// The solver's rows. Each area's demand is at that area's position, and the caps come after those.
+pub type Layout { pub readonly rows: List<Row>, cap_rows: Map<Size, Size> }
+
+// What a use means, as positions in the tree.
+pub data Effect { toward: List<Size>, caps: List<Size> }
+
+pub fn Layout.new(tree: Tree) -> Layout {
+  var rows = tree.areas.map(area => Row.demand(area.required)), cap_rows = Map<Size, Size>()
+  for at, area in tree.areas {
+    cap = area.prior_cap else continue
+    cap_rows[at] = rows.size
+    rows.push(:limit(cap))
+  }
+
+  Layout { rows, cap_rows }
+}
+
+pub fn Layout.effect(self, use: [Size]) -> Effect {
+  first_cap = @rows.size - @cap_rows.size
+  Effect {
+    toward: use.filter(row => row < first_cap).sorted(),
+    caps: use
+      .filter(row => row >= first_cap)
+      .sorted()
+      .map(row => @cap_rows.key_at(row - first_cap)),
+  }
+}
+
+// The part of the tree that an entry's hours can reach.
+pub type Reach { roots: List<Branch>, exclusive_areas: List<Size> }
+
+type Branch { area: Size, is_named: Bool, cap_row: Size?, branches: List<Branch> }
+
+type Offer { worth: Fraction = zero(), rows: List<Size> = [] }
+
+pub fn Reach.new(tree: Tree, layout: Layout, named: [Size], is_prior: Bool) -> Reach {
+  areas = tree.with_ancestors(named)
+
+  // Going backward, an area's branches are those on top of the stack.
+  var stack = List<Branch>()
+  for area in reverse areas {
+    kept = stack.partition_point(branch => not tree.contains(area, branch.area))
+    branches = stack.split_off(kept)
+    cap_row: Size? = if is_prior { layout.cap_rows.get(area) } else { none }
+    stack.push(Branch { area, is_named: named.has(area), cap_row, branches })
+  }
+
+  Reach { roots: stack, exclusive_areas: areas.filter(area => tree.areas[area].is_exclusive) }
+}
+
+// Returns the use that's worth the most at these prices, of which no demand's may be negative.
+pub fn Reach.best_use(self, tree: Tree, prices: [Fraction]) -> List<Size> {
+  if @exclusive_areas.is_empty() { return combine(@roots, true, tree, none, prices).rows }
+
+  // Choosing an exclusive area only opens more areas, so it's never better to choose none.
+  var best = Offer {}
+  for chosen in @exclusive_areas {
+    offer = combine(@roots, true, tree, chosen, prices)
+    if offer.worth.exceeds(best.worth) { best = offer }
+  }
+
+  best.rows
+}
+
+// Returns the best offer that passes through this branch's area.
+fn Branch.best_offer(self, tree: Tree, chosen: Size?, prices: [Fraction]) -> Offer {
+  // An hour can't stop at an area that its entry doesn't name, or it would dodge the caps below.
+  var offer = combine(@branches, @is_named, tree, chosen, prices)
+  if tree.is_open(@area, chosen) { offer.add_row(@area, prices) }
+  if @cap_row is some(row) { offer.add_row(row, prices) }
+  offer
+}
+
+// Takes every branch that loses nothing. If there's none but one is needed, takes the least bad.
+fn combine(
+  branches: [Branch],
+  may_take_none: Bool,
+  tree: Tree,
+  chosen: Size?,
+  prices: [Fraction],
+) -> Offer {
+  var taken: Offer? = none, least_bad: Offer? = none
+  for branch in branches {
+    offer = branch.best_offer(tree, chosen, prices)
+    if offer.worth.is_negative() {
+      if least_bad is not some(other) or offer.worth.exceeds(other.worth) { least_bad = offer }
+    } else if edit taken is some(sum) {
+      sum.worth = sum.worth.add(offer.worth)
+      sum.rows.extend(offer.rows)
+    } else {
+      taken = offer
+    }
+  }
+
+  if may_take_none { return taken else Offer {} }
+  taken else least_bad else panic("an area that isn't named is above one that is")
+}
+
+fn Offer.add_row(edit self, row: Size, prices: [Fraction]) {
+  @worth = @worth.add(prices[row])
+  @rows.push(row)
+}
