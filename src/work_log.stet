@@ -1,0 +1,49 @@
+// A trainee's work log, and its checks against the requirements.
+import ./requirements { Hours, Tree }
+
+pub data Entry {
+  id: Text,
+  hours: Hours,
+  areas: List<Text>,  // The names of the areas that it could count toward.
+  signed: Bool,
+  prior: Bool,
+}
+
+pub type LogError = blank_id | repeated_id(Text) | unknown_area(id: Text, area: Text)
+
+pub LogError is Shown {
+  fn text(self) -> Text {
+    match self {
+      :blank_id => "an entry has no id"
+      :repeated_id(id) => "two entries have the id \"{id}\""
+      :unknown_area(id, area) => "entry \"{id}\" names \"{area}\", which isn't a requirement"
+    }
+  }
+}
+
+// An entry, with the positions in the tree of the areas that it names, in order and once each.
+pub data Resolved { entry: Entry, named: List<Size> }
+
+// Returns the entries in the order of their ids, so that nothing later depends on the log's order.
+pub fn resolve(tree: Tree, log: [Entry]) -> List<Resolved> {
+  entries = log.sorted_by(entry => entry.id[..])
+  for at, entry in entries {
+    if entry.id.is_blank() { fail LogError.blank_id }
+
+    // An entry that was copied by mistake would count twice.
+    if at > 0 and entries[at - 1].id == entry.id { fail LogError.repeated_id(entry.id) }
+  }
+
+  entries.map(entry => Resolved { entry, named: find_areas(tree, entry) })
+}
+
+fn find_areas(tree: Tree, entry: Entry) -> List<Size> {
+  var named = List<Size>()
+  for name in entry.areas {
+    named.push(tree.find(name) else fail LogError.unknown_area(entry.id, name))
+  }
+
+  named.sort()
+  named.dedup()
+  named
+}

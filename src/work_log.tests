@@ -1,0 +1,19 @@
+import ./requirements { Requirement }
+
+fn tree() -> Tree {
+  Tree(["wiring", "motors"].map(name => Requirement { name, hours: 1 }))
+}
+
+fn entry(id: Str, take areas: List<Text> = []) -> Entry {
+  Entry { id, hours: 1, areas, signed: false, prior: false }
+}
+
+test "entries are sorted, and so are their areas" {
+  resolved = resolve(tree(), [entry("b", ["motors", "wiring", "motors"]), entry("a")])
+  expect resolved.map(it => it.entry.id) == ["a", "b"]
+  expect resolved[0].named.is_empty() and resolved[1].named == [0, 1]
+}
+
+expect resolve(tree(), [entry("a"), entry("b"), entry("a")]) fails LogError.repeated_id("a")
+expect resolve(tree(), [entry(" ")]) fails LogError.blank_id
+expect resolve(tree(), [entry("a", ["Wiring"])]) fails LogError.unknown_area("a", "Wiring")
