@@ -39,9 +39,9 @@ pub data Area {
 }
 
 // The requirements in the order that they were written, with each one before its subareas.
-pub type Tree { pub readonly areas: List<Area> = [], positions: Map<Text, Size> = Map() }
+pub type Tree { internal readonly areas: List<Area> = [], positions: Map<Text, Size> = Map() }
 
-pub fn Tree.new(requirements: [Requirement]) -> Tree {
+pub fn Tree.new(requirements: [Requirement]) -> Tree fails TreeError {
   var tree = Tree {}
   for requirement in requirements { tree.add(requirement, none, 0) }
   tree
@@ -69,13 +69,15 @@ fn Tree.add(edit self, requirement: Requirement, parent: Size?, depth: Size) {
   @areas[at].end = @areas.size
 }
 
-pub fn Tree.find(self, name: Str) -> Size? { try @positions.get(name) }
+internal fn Tree.find(self, name: Str) -> Size? { try @positions.get(name) }
 
 // Returns true if `inner` is `outer` or lies anywhere beneath it.
-pub fn Tree.contains(self, outer: Size, inner: Size) -> Bool { outer <= inner < @areas[outer].end }
+internal fn Tree.contains(self, outer: Size, inner: Size) -> Bool {
+  outer <= inner < @areas[outer].end
+}
 
 // Returns these areas and all those above them, once each and in the tree's order.
-pub fn Tree.with_ancestors(self, areas: [Size]) -> List<Size> {
+internal fn Tree.with_ancestors(self, areas: [Size]) -> List<Size> {
   var found = List<Size>()
   for area in areas {
     var next: Size? = area
@@ -93,7 +95,7 @@ pub fn Tree.with_ancestors(self, areas: [Size]) -> List<Size> {
 // Returns true if an hour that goes to the exclusive area `chosen` may count toward `at`. That
 // rules out every other exclusive area and its parts, except for ordinary areas above the chosen
 // one.
-pub fn Tree.is_open(self, at: Size, chosen: Size?) -> Bool {
+internal fn Tree.is_open(self, at: Size, chosen: Size?) -> Bool {
   area = @areas[at]
   if area.owner is none or area.owner == chosen { return true }
   not area.is_exclusive and chosen is some(inner) and @contains(at, inner)

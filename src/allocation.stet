@@ -1,0 +1,71 @@
+// Decides where each entry's hours go.
+import ./fraction { Fraction }
+import ./requirements { Tree, exact }
+import ./simplex { Portion }
+import ./uses { Layout, Reach }
+import ./work_log { Resolved }
+
+// Some of an entry's hours. Each of them counts toward every area in `toward`, and uses up the
+// prior credit cap of every area in `caps`. Those are positions in the tree.
+pub data Part { hours: Fraction, toward: List<Size>, caps: List<Size> }
+
+// Returns the parts of each entry.
+pub fn allocate(tree: Tree, log: [Resolved]) -> List<List<Part>> {
+  layout = Layout(tree)
+  pools = pool_signed_entries(tree, layout, log)
+  solution = simplex.solve(
+    layout.rows,
+    pools.map(pool => pool.hours),
+    (pool, prices) => pools[pool].reach.best_use(tree, prices),
+  )
+
+  var parts = List.filled(log.size, List<Part>())
+  for at, pool in pools {
+    hand_out(solution.portions[at], pool.entries, layout, log, edit parts)
+  }
+
+  parts
+}
+
+// Signed entries that the rules can't tell apart, which the solver takes as one supply.
+type Pool { reach: Reach, hours: Fraction, entries: List<Size> }
+
+fn pool_signed_entries(tree: Tree, layout: Layout, log: [Resolved]) -> List<Pool> {
+  var alike = Map<(Bool, List<Size>), List<Size>>()
+  for at, it in log {
+    if it.entry.signed { alike.get_or_insert((it.entry.prior, it.named), []).push(at) }
+  }
+
+  // Worked hours come first, so that prior credit tends to be left for the gaps.
+  alike.keys().sorted().map(((is_prior, named)) => {
+    entries = alike[(is_prior, named)]
+    hours = fraction.total(entries, at => exact(log[at].entry.hours))
+    Pool { reach: Reach(tree, layout, named, is_prior), hours, entries }
+  })
+}
+
+// Draws a pool's portions from its entries, using up each entry before starting on the next.
+fn hand_out(
+  portions: [Portion],
+  entries: [Size],
+  layout: Layout,
+  log: [Resolved],
+  edit parts: List<List<Part>>,
+) {
+  var next = 0, left = exact(log[entries[0]].entry.hours)
+  for portion in portions {
+    effect = layout.effect(portion.rows)
+    var wanted = portion.amount
+    while wanted.is_positive() {
+      while left.is_zero() {
+        next += 1
+        left = exact(log[entries[next]].entry.hours)
+      }
+
+      hours = wanted.min(left)
+      parts[entries[next]].push(Part { hours, toward: effect.toward, caps: effect.caps })
+      wanted = wanted.sub(hours)
+      left = left.sub(hours)
+    }
+  }
+}

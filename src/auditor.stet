@@ -1,0 +1,104 @@
+// The library: allocates a trainee's signed hours to fill as many required hours as the rules
+// permit.
+//
+//     tree = auditor.Tree(requirements)
+//     audit = auditor.audit(tree, log)
+//     Console.print("{audit.shortfall()} hours to go")
+pub module
+
+import ./allocation { Part }
+import ./fraction { total, zero }
+import ./requirements { exact }
+import ./work_log { Resolved }
+
+pub type Hours = requirements.Hours
+pub type Requirement = requirements.Requirement
+pub type Tree = requirements.Tree
+pub type TreeError = requirements.TreeError
+pub type Entry = work_log.Entry
+pub type LogError = work_log.LogError
+pub type Fraction = fraction.Fraction
+
+pub data Audit {
+  standings: List<Standing>,  // One for each requirement, in the order that they were written.
+  outcomes: List<Outcome>,    // One for each entry, in the order of their ids.
+}
+
+// How far one requirement has been met.
+pub data Standing {
+  name: Text,
+  depth: Size,  // This is 0 for an area at the top, 1 for its subareas, and so on.
+  required: Fraction,
+  counted: Fraction,  // This can be more than is required, if the hours were needed elsewhere too.
+  prior_cap: Fraction?,
+  cap_used: Fraction,
+}
+
+// Where one entry's hours went.
+pub data Outcome { entry: Entry, shares: List<Share> }
+
+// Each of these hours counts toward every requirement in `toward`, and uses up the prior credit cap
+// of every area in `caps`.
+pub data Share { hours: Fraction, toward: List<Text>, caps: List<Text> }
+
+pub fn audit(tree: Tree, log: [Entry]) -> Audit fails LogError {
+  resolved = work_log.resolve(tree, log)
+  parts = allocation.allocate(tree, resolved)
+  Audit { standings: standings(tree, parts), outcomes: outcomes(tree, resolved, parts) }
+}
+
+pub fn Standing.filled(self) -> Fraction { @counted.min(@required) }
+
+pub fn Standing.shortfall(self) -> Fraction { @required.sub(@filled()) }
+
+// Returns the hours that count toward nothing.
+pub fn Outcome.unused(self) -> Fraction { exact(@entry.hours).sub(total(@shares, it => it.hours)) }
+
+// These totals add up every requirement, both areas and subareas.
+pub fn Audit.required(self) -> Fraction { total(@standings, it => it.required) }
+
+pub fn Audit.filled(self) -> Fraction { total(@standings, it => it.filled()) }
+
+pub fn Audit.shortfall(self) -> Fraction { total(@standings, it => it.shortfall()) }
+
+pub fn Audit.qualifies(self) -> Bool { @shortfall().is_zero() }
+
+fn standings(tree: Tree, parts: [List<Part>]) -> List<Standing> {
+  var standings = tree.areas.map(area => Standing {
+    name: area.name,
+    depth: area.depth,
+    required: area.required,
+    counted: zero(),
+    prior_cap: area.prior_cap,
+    cap_used: zero(),
+  })
+
+  for list in parts {
+    for part in list {
+      for at in part.toward {
+        standings[at].counted = standings[at].counted.add(part.hours)
+      }
+
+      for at in part.caps {
+        standings[at].cap_used = standings[at].cap_used.add(part.hours)
+      }
+    }
+  }
+
+  standings
+}
+
+fn outcomes(tree: Tree, log: [Resolved], parts: [List<Part>]) -> List<Outcome> {
+  List.filled_by(log.size, at => Outcome {
+    entry: log[at].entry,
+    shares: parts[at].map(part => share(tree, part)),
+  })
+}
+
+fn share(tree: Tree, part: Part) -> Share {
+  Share {
+    hours: part.hours,
+    toward: part.toward.map(at => tree.areas[at].name),
+    caps: part.caps.map(at => tree.areas[at].name),
+  }
+}

@@ -1,0 +1,93 @@
+fn area(name: Str, hours: Hours, take subareas: List<Requirement> = []) -> Requirement {
+  Requirement { name, hours, subareas }
+}
+
+fn exclusive(name: Str, hours: Hours, take subareas: List<Requirement> = []) -> Requirement {
+  Requirement { name, hours, subareas, exclusive: true }
+}
+
+fn capped(cap: Hours, take requirement: Requirement) -> Requirement {
+  Requirement { ..requirement, prior_cap: cap }
+}
+
+fn worked(id: Str, hours: Hours, areas: Str) -> Entry {
+  Entry { id, hours, areas: areas.words().map(name => "{name}"), signed: true, prior: false }
+}
+
+fn prior(id: Str, hours: Hours, areas: Str) -> Entry {
+  Entry { ..worked(id, hours, areas), prior: true }
+}
+
+// Returns the hours that each requirement gets.
+fn filled(requirements: [Requirement], log: [Entry]) -> Text {
+  audit(Tree(requirements), log).standings.map(it => "{it.name} {it.filled()}").join(", ")
+}
+
+test "a flexible entry isn't wasted where another would have served" {
+  requirements = [exclusive("a", 8), exclusive("b", 8), exclusive("c", 8)]
+  log = [worked("1", 8, "a b"), worked("2", 8, "b c"), worked("3", 8, "a")]
+  result = audit(Tree(requirements), log)
+  expect result.qualifies()
+  expect result.outcomes.map(it => it.shares[0].toward[0]) == ["b", "c", "a"]
+}
+
+test "an entry is split between exclusive requirements, and shared with the others" {
+  result =
+    audit(Tree([exclusive("a", 2.5), exclusive("b", 5), area("c", 9)]), [worked("1", 7.5, "a b c")])
+  expect result.outcomes[0].shares.sorted_by(it => it.toward) == [
+    Share { hours: Fraction(5, 2), toward: ["a", "c"], caps: [] },
+    Share { hours: Fraction(5), toward: ["b", "c"], caps: [] },
+  ]
+  expect "{result.filled()} of {result.required()}, {result.shortfall()}" == "15 of 16.5, 1.5"
+  expect not result.qualifies()
+}
+
+test "unsigned hours never count" {
+  entry = Entry { ..worked("1", 8, "a"), signed: false, prior: each(false, true) }
+  result = audit(Tree([area("a", 8)]), [entry])
+  expect result.filled() == zero() and result.outcomes[0].unused() == Fraction(8)
+}
+
+test "hours count toward the areas above, and not those beneath" {
+  requirements = [area("top", 20, [area("a", 5), area("b", 5)])]
+  expect filled(requirements, [worked("1", 8, "a"), worked("2", 3, "top")]) == "top 11, a 5, b 0"
+  expect filled(requirements, [worked("1", 4, "a b top")]) == "top 4, a 4, b 4"
+}
+
+test "an exclusive area keeps its subareas' hours from another exclusive area" {
+  requirements = [exclusive("top", 0, [area("a", 5)]), exclusive("b", 5)]
+  expect audit(Tree(requirements), [worked("1", 6, "a b")]).filled() == Fraction(6)
+}
+
+test "an exclusive area and its exclusive subarea need separate hours" {
+  requirements = [exclusive("top", 10, [exclusive("a", 4)])]
+  expect audit(Tree(requirements), [worked("1", 10, "a")]).filled() == Fraction(10)
+  expect filled(requirements, [worked("1", 14, "a")]) == "top 10, a 4"
+}
+
+test "a cap covers everything beneath it, combined, and only prior credit" {
+  requirements = [capped(6, area("top", 20, [area("a", 9), area("mid", 0, [area("b", 2)])]))]
+  log = [prior("1", 4, "a"), prior("2", 4, "b"), prior("3", 4, "top"), worked("4", 5, "a")]
+  expect filled(requirements, log) == "top 11, a 9, mid 0, b 2"
+}
+
+test "hours that a subarea's cap turns away don't reach the area above" {
+  requirements = [area("top", 20, [capped(3, area("a", 9))])]
+  expect filled(requirements, [prior("1", 9, "a")]) == "top 3, a 3"
+  expect filled(requirements, [prior("1", 9, "a top")]) == "top 9, a 3"
+}
+
+test "worked hours go where a cap keeps prior credit out" {
+  requirements = [exclusive("a", 8), capped(0, exclusive("b", 8))]
+  expect filled(requirements, [worked("1", 8, "a b"), prior("2", 8, "a b")]) == "a 8, b 8"
+}
+
+test "empty input and the largest hours" {
+  expect audit(Tree([]), []).qualifies()
+  expect filled([area("a", 1)], [worked("1", 0, "a"), worked("2", 5, "")]) == "a 0"
+
+  most: Hours = 9_223_372_036_854.775807
+  log = [worked("1", most, "a b"), worked("2", 0, "a b"), worked("3", most, "a b")]
+  result = audit(Tree([exclusive("a", most), exclusive("b", most)]), log)
+  expect "{result.filled()}" == "18446744073709.551614"
+}
