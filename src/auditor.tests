@@ -82,6 +82,16 @@ test "worked hours go where a cap keeps prior credit out" {
   expect filled(requirements, [worked("1", 8, "a b"), prior("2", 8, "a b")]) == "a 8, b 8"
 }
 
+// In whole hours, only two of these three can be filled.
+test "hours are divided where that fills more" {
+  requirements = [
+    capped(1, area("top", 0, [exclusive("a", 1), exclusive("b", 1)])),
+    exclusive("c", 1),
+  ]
+  log = [prior("1", 1, "a"), prior("2", 1, "b c"), worked("3", 1, "a c")]
+  expect filled(requirements, log) == "top 0, a 1, b 0.5, c 1"
+}
+
 test "empty input and the largest hours" {
   expect audit(Tree([]), []).qualifies()
   expect filled([area("a", 1)], [worked("1", 0, "a"), worked("2", 5, "")]) == "a 0"

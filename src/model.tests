@@ -1,0 +1,172 @@
+// Compares the library with a slow model, which tries every way of using each whole hour. The model
+// is written from SPEC.md and NOTES.md, and uses none of the library's rules.
+import random
+import ./auditor { Audit, Entry, Hours, Requirement, Tree, audit }
+import ./fraction { Fraction, total }
+
+const area_count = 6
+
+// An area's name is its index, and its parent comes before it.
+data ModelArea { parent: Int?, required: Int, cap: Int?, is_exclusive: Bool }
+data ModelEntry { hours: Int, named: List<Int>, signed: Bool, prior: Bool }
+data World { areas: List<ModelArea>, log: List<ModelEntry> }
+
+// Hours are scarce and the caps are tight, so that the choices matter.
+fn World.new(seed: Int) -> World {
+  var rng = random.new(seed), areas = List<ModelArea>(), log = List<ModelEntry>()
+  for at in 0..area_count {
+    areas.push(ModelArea {
+      parent: if at > 0 and rng.below(3) > 0 { rng.below(at) } else { none },
+      required: rng.below(4),
+      cap: if rng.below(2) == 0 { rng.below(3) } else { none },
+      is_exclusive: rng.below(2) == 0,
+    })
+  }
+
+  for _ in 0..5 {
+    var named = List<Int>()
+    for _ in 0..rng.below(4) + 1 { named.push(rng.below(area_count)) }
+    log.push(ModelEntry {
+      hours: rng.below(3),
+      named,
+      signed: rng.below(8) > 0,
+      prior: rng.below(2) == 0,
+    })
+  }
+
+  World { areas, log }
+}
+
+fn hours(count: Int) -> Hours { Hours.units(count * 1_000_000) }
+
+fn all_areas() -> List<Int> { List.filled_by(area_count, at => at) }
+
+fn World.requirements(self, parent: Int?) -> List<Requirement> {
+  all_areas().filter(at => @areas[at].parent == parent).map(at => Requirement {
+    name: "{at}",
+    hours: hours(@areas[at].required),
+    exclusive: @areas[at].is_exclusive,
+    prior_cap: @areas[at].cap.map(cap => hours(cap)),
+    subareas: @requirements(at),
+  })
+}
+
+fn World.entries(self) -> List<Entry> {
+  List.filled_by(@log.size, at => Entry {
+    id: "{at}",
+    hours: hours(@log[at].hours),
+    areas: @log[at].named.map(area => "{area}"),
+    signed: @log[at].signed,
+    prior: @log[at].prior,
+  })
+}
+
+// Returns an area and those above it, nearest first.
+fn World.chain(self, at: Int) -> List<Int> {
+  if @areas[at].parent is some(parent) { [at] + @chain(parent) } else { [at] }
+}
+
+fn World.clash(self, a: Int, b: Int) -> Bool {
+  owner_of_a = @chain(a).first_where(at => @areas[at].is_exclusive) else return false
+  owner_of_b = @chain(b).first_where(at => @areas[at].is_exclusive) else return false
+  is_ordinary_above = (not @areas[a].is_exclusive and @chain(b).has(a))
+    or (not @areas[b].is_exclusive and @chain(a).has(b))
+  owner_of_a != owner_of_b and not is_ordinary_above
+}
+
+fn subsets(items: [Int]) -> List<List<Int>> {
+  first = items.first() else return [[]]
+  rest = subsets(items[1..])
+  rest + rest.map(subset => [first] + subset)
+}
+
+// Returns each set of areas that an hour may count toward, with the caps that it then uses.
+fn World.ways(self, entry: ModelEntry) -> Set<(List<Int>, List<Int>)> {
+  var ways = Set<(List<Int>, List<Int>)>()
+  for through in subsets(if entry.signed { entry.named } else { [] }) {
+    within = all_areas().filter(at => through.any(named => @chain(named).has(at)))
+    caps = within.filter(at => entry.prior and @areas[at].cap is not none)
+    for toward in subsets(within) {
+      if not toward.any(a => toward.any(b => @clash(a, b))) { ways.add((toward, caps)) }
+    }
+  }
+
+  ways
+}
+
+// What each area still needs, and the room that's left under its cap.
+data Progress { needed: [Int; area_count], room: [Int; area_count] }
+
+fn World.least_shortfall_in_whole_hours(self) -> Int {
+  var start = Progress { needed: [0; area_count], room: [0; area_count] }
+  for at, area in @areas {
+    start.needed[at] = area.required
+    start.room[at] = area.cap else 0
+  }
+
+  var reachable = Set.of([start])
+  for entry in @log {
+    ways = @ways(entry)
+    for _ in 0..entry.hours {
+      for before in reachable.keys() {
+        for (toward, caps) in ways {
+          var after = copy before
+          for at in toward { after.needed[at] = max(after.needed[at] - 1, 0) }
+          for at in caps { after.room[at] -= 1 }
+          if after.room.all(room => room >= 0) { reachable.add(after) }
+        }
+      }
+    }
+  }
+
+  reachable.map(progress => progress.needed.sum()).min() else panic("the start is reachable")
+}
+
+fn indexes(names: [Text]) -> List<Int> { all_areas().filter(at => names.has("{at}")) }
+
+fn World.expect_lawful(self, result: Audit) {
+  expect result.outcomes.map(outcome => outcome.entry) == @entries()
+  for at, outcome in result.outcomes {
+    expect not total(outcome.shares, it => it.hours).exceeds(Fraction(@log[at].hours))
+    ways = @ways(@log[at])
+    for share in outcome.shares {
+      expect share.hours.is_positive() and not share.toward.is_empty()
+      expect ways.has((indexes(share.toward), indexes(share.caps)))
+      expect indexes(share.toward).count(area => @areas[area].is_exclusive) <= 1
+    }
+  }
+
+  shares = result.outcomes.flat_map(outcome => outcome.shares)
+  expect result.standings.size == area_count
+  for at, area in @areas {
+    standing = result.standings.first_where(it => it.name == "{at}") else panic("it has a standing")
+    expect standing.required == Fraction(area.required)
+    expect standing.counted == total(shares.filter(it => it.toward.has("{at}")), it => it.hours)
+    expect standing.cap_used == total(shares.filter(it => it.caps.has("{at}")), it => it.hours)
+    expect not standing.cap_used.exceeds(Fraction(area.cap else 0))
+  }
+}
+
+fn World.audit(self) -> Audit { audit(Tree(@requirements(none)), @entries()) }
+
+// A lawful allocation can only do better than the model by dividing an hour.
+fn World.expect_best(self) {
+  result = @audit()
+  @expect_lawful(result)
+  expect not result.shortfall().exceeds(Fraction(@least_shortfall_in_whole_hours()))
+}
+
+test "an allocation is lawful, and no way of using whole hours fills more" (seed: Int) {
+  World(seed).expect_best()
+}
+
+test "the same holds in a fixed run of worlds" {
+  for seed in 0..1000 { World(seed).expect_best() }
+}
+
+test "the order of the log changes nothing" (seed: Int) {
+  world = World(seed)
+  var log = world.entries(), rng = random.new(seed)
+  rng.shuffle(edit log)
+  expect audit(Tree(world.requirements(none)), log) == world.audit()
+}
