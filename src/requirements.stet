@@ -1,8 +1,9 @@
 // The office's tree of requirements, and its rule for which of them can share an hour.
+import json { Json }
 import ./fraction { Fraction }
 
 // Hours as the office writes them, which is to at most six decimal places.
-pub type Hours = Decimal(6) where it >= 0
+pub type Hours = Decimal(6) where it >= 0, "can't be negative"
 
 pub fn exact(hours: Hours) -> Fraction { Fraction(hours.units, 1_000_000) }
 
@@ -14,6 +15,8 @@ pub data Requirement {
   prior_cap: Hours? = none,  // This covers the area and everything beneath it, combined.
   subareas: List<Requirement> = [],
 }
+
+Requirement is Json
 
 pub type TreeError = blank_name | repeated_name(Text)
 

@@ -1,0 +1,48 @@
+import ./fraction { Fraction }
+
+fn requirements_error(text: Str) -> Text {
+  _ = read_requirements(text) catch e { return "{e}" }
+  "accepted"
+}
+
+fn row_error(row: Str) -> Text {
+  _ = read_log("id,hours,areas,signed,prior\n{row}\n") catch e { return "{e}" }
+  "accepted"
+}
+
+test "requirements nest, and have no cap or exclusivity unless they say so" {
+  [top, inner] = read_requirements(
+    `[{"name":"a","hours":7.5,"prior_cap":0,"exclusive":true,"subareas":[{"name":"b","hours":2}]}]`
+  ).areas else panic("there are two")
+  expect top.required == Fraction(15, 2) and top.prior_cap == Fraction(0) and top.is_exclusive
+  expect inner.parent == 0 and inner.prior_cap is none and not inner.is_exclusive
+}
+
+test "a mistake in the requirements is refused" {
+  expect requirements_error(`[{"name":"a","hours":1,"priorcap":1}]`)
+    == `"[0]": line 1: priorcap isn't allowed here. Did you mean prior_cap?`
+  expect requirements_error(`[{"name":"a","hours":1,"prior_cap":-1}]`)
+    == `"[0].prior_cap": can't be negative`
+  expect requirements_error(`[{"name":"a"}]`) == `"[0].hours": is needed`
+  expect requirements_error(`[{"name":"a","hours":1},{"name":"a","hours":1}]`)
+    == `two requirements are named "a"`
+}
+
+test "a log's columns are found by name, and other columns are ignored" {
+  text = "note, prior, signed, areas, hours, id\r\n\"hi, there\", no, YES, a b; c;, 7.25, e1\r\n"
+  expect read_log(text)
+    == [Entry { id: "e1", hours: 7.25, areas: ["a b", "c"], signed: true, prior: false }]
+}
+
+test "a mistake in the log is refused" {
+  expect row_error("1,-8,a,yes,no") == "hours: can't be negative, on line 2"
+  expect row_error("1,0.1234567,a,yes,no")
+    == "hours: must be a number with at most 6 decimal places, on line 2"
+  expect row_error("1,1e30,a,yes,no")
+    == "hours: must be a number with at most 6 decimal places, on line 2"
+  expect row_error("1,8,a,pending,no") == "signed: must be true or false, on line 2"
+  expect row_error("1,8,a,yes,") == "prior: is empty, but must be true or false, on line 2"
+  expect row_error("1,8,a,b,yes,no")
+    == "a row has a different number of cells than the header, on line 2"
+  expect read_log("id,hours,areas,prior\n") fails csv.RecordError { column: "signed", .. }
+}
