@@ -137,7 +137,7 @@ fn Fraction.widen(self) -> Large {
       numerator: big.Integer.from_int(a),
       denominator: big.Integer.from_int(b),
     }
-    :large(large) => Large { numerator: large.numerator, denominator: large.denominator }
+    :large(large) => Large { numerator: copy large.numerator, denominator: copy large.denominator }
   }
 }
 

@@ -1,0 +1,61 @@
+// Lays out an audit for people to read.
+import unicode
+import ./auditor { Audit, Outcome, Standing }
+
+pub fn text(audit: Audit) -> Text {
+  allocation = format_table(
+    ["Entry", "Hours", "Counts toward"],
+    [:left, :right],
+    audit.outcomes.flat_map(outcome_rows),
+  )
+  standings = format_table(
+    ["Requirement", "Required", "Counted", "Short", "Prior cap used"],
+    [:left, :right, :right, :right, :right],
+    audit.standings.map(standing_row),
+  )
+  "{allocation}\n{standings}\n{summary(audit)}\n"
+}
+
+fn format_table(
+  take headings: List<Text>,
+  alignments: [unicode.Align],
+  rows: [List<Text>],
+) -> Text {
+  unicode.format_table([headings] + rows, alignments)
+}
+
+// Every hour of the entry is on one of these rows.
+fn outcome_rows(outcome: Outcome) -> List<List<Text>> {
+  entry = outcome.entry
+  label = if entry.prior { "{entry.id} (prior)" } else { entry.id }
+  var rows = List<List<Text>>()
+  for share in outcome.shares { rows.push([label, "{share.hours}", share.toward.join(", ")]) }
+
+  unused = outcome.unused()
+  if unused.is_positive() or rows.is_empty() {
+    rows.push([label, "{unused}", if entry.signed { "(not used)" } else { "(unsigned)" }])
+  }
+
+  rows
+}
+
+fn standing_row(standing: Standing) -> List<Text> {
+  var row: List<Text> = [
+    "  ".repeat(standing.depth) + standing.name,
+    "{standing.required}",
+    "{standing.counted}",
+    "{standing.shortfall()}",
+  ]
+  if standing.prior_cap is some(cap) { row.push("{standing.cap_used} of {cap}") }
+  row
+}
+
+fn summary(audit: Audit) -> Text {
+  verdict = if audit.qualifies() {
+    "Every requirement is met."
+  } else {
+    "Short by {audit.shortfall()}."
+  }
+
+  "Filled {audit.filled()} of {audit.required()} required hours. {verdict}"
+}
