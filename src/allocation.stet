@@ -9,8 +9,12 @@ import ./work_log { Resolved }
 // prior credit cap of every area in `caps`. Those are positions in the tree.
 pub data Part { hours: Fraction, toward: List<Size>, caps: List<Size> }
 
-// Returns the parts of each entry.
-pub fn allocate(tree: Tree, log: [Resolved]) -> List<List<Part>> {
+pub data Allocation {
+  parts: List<List<Part>>,  // Those of each entry.
+  prices: List<Fraction>,   // The solver's evidence that no allocation is better.
+}
+
+pub fn allocate(tree: Tree, log: [Resolved]) -> Allocation {
   layout = Layout(tree)
   pools = pool_signed_entries(tree, layout, log)
   solution = simplex.solve(
@@ -24,7 +28,7 @@ pub fn allocate(tree: Tree, log: [Resolved]) -> List<List<Part>> {
     hand_out(solution.portions[at], pool.entries, layout, log, edit parts)
   }
 
-  parts
+  Allocation { parts, prices: solution.prices }
 }
 
 // Signed entries that the rules can't tell apart, which the solver takes as one supply.

@@ -9,6 +9,7 @@ pub module
 import ./allocation { Part }
 import ./fraction { total, zero }
 import ./requirements { exact }
+import ./verify
 import ./work_log { Resolved }
 
 pub type Hours = requirements.Hours
@@ -42,9 +43,22 @@ pub data Outcome { entry: Entry, shares: List<Share> }
 pub data Share { hours: Fraction, toward: List<Text>, caps: List<Text> }
 
 pub fn audit(tree: Tree, log: [Entry]) -> Audit fails LogError {
-  resolved = work_log.resolve(tree, log)
-  parts = allocation.allocate(tree, resolved)
-  Audit { standings: standings(tree, parts), outcomes: outcomes(tree, resolved, parts) }
+  audit_resolved(tree, work_log.resolve(tree, log))
+}
+
+fn audit_resolved(tree: Tree, log: [Resolved]) -> Audit {
+  allocated = allocation.allocate(tree, log)
+  found = Audit {
+    standings: standings(tree, allocated.parts),
+    outcomes: outcomes(tree, log, allocated.parts),
+  }
+
+  if not verify.is_lawful(tree, found) { panic("the allocation breaks a rule") }
+  if found.shortfall() != verify.shortfall_bound(tree, log, allocated.prices) {
+    panic("the allocation isn't shown to be the best")
+  }
+
+  found
 }
 
 pub fn Standing.filled(self) -> Fraction { @counted.min(@required) }

@@ -74,6 +74,10 @@ fn Tree.add(edit self, requirement: Requirement, parent: Size?, depth: Size) {
 
 internal fn Tree.find(self, name: Str) -> Size? { try @positions.get(name) }
 
+pub fn Tree.is_exclusive(self, name: Str) -> Bool {
+  @find(name) is some(at) and @areas[at].is_exclusive
+}
+
 // Returns true if `inner` is `outer` or lies anywhere beneath it.
 internal fn Tree.contains(self, outer: Size, inner: Size) -> Bool {
   outer <= inner < @areas[outer].end

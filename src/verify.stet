@@ -1,0 +1,68 @@
+// Checks a finished audit without trusting the solver. Every audit passes through here.
+import ./auditor { Audit, Outcome, Share }
+import ./fraction { Fraction, one, total, zero }
+import ./requirements { Tree, exact }
+import ./simplex
+import ./uses { Layout, Reach }
+import ./work_log { Entry, Resolved }
+
+pub fn is_lawful(tree: Tree, audit: Audit) -> Bool {
+  audit.outcomes.all(outcome => is_lawful_outcome(tree, outcome))
+    and audit.standings.all(it => it.prior_cap is not some(cap) or not it.cap_used.exceeds(cap))
+}
+
+fn is_lawful_outcome(tree: Tree, outcome: Outcome) -> Bool {
+  (outcome.entry.signed or outcome.shares.is_empty())
+    and not outcome.unused().is_negative()
+    and outcome.shares.all(share => is_lawful_share(tree, outcome.entry, share))
+}
+
+fn is_lawful_share(tree: Tree, entry: Entry, share: Share) -> Bool {
+  share.hours.is_positive()
+    and share.toward.count(name => tree.is_exclusive(name)) <= 1
+    and is_within_reach(tree, entry, share)
+}
+
+// Returns true if the share counts toward distinct areas that can share an hour, each of which is
+// at or above an area that the entry names and whose caps the share has used.
+fn is_within_reach(tree: Tree, entry: Entry, share: Share) -> Bool {
+  toward = Set.of(share.toward.filter_map(name => tree.find(name))).keys()
+  if toward.size != share.toward.size { return false }
+
+  named = entry.areas.filter_map(name => tree.find(name))
+  through = named.filter(at => not entry.prior or uses_every_cap(tree, share, at))
+  reached = tree.with_ancestors(through)
+  innermost_owner = toward.filter_map(at => tree.areas[at].owner).max()
+  toward.all(at => reached.has(at) and tree.is_open(at, innermost_owner))
+}
+
+fn uses_every_cap(tree: Tree, share: Share, named: Size) -> Bool {
+  tree.with_ancestors([named])
+    .all(at => tree.areas[at].prior_cap is none or share.caps.has(tree.areas[at].name))
+}
+
+// Returns a shortfall that no lawful allocation can get below, whatever prices it's given. So an
+// allocation that has just this shortfall is the best.
+//
+// With a demand's price from 0 to 1, the shortfall is at least the price of all the demands, less
+// the price of the hours that count toward them. Those hours can't be worth more than every signed
+// hour at its best use, paying for the caps that it uses, plus a refund of all of every cap.
+pub fn shortfall_bound(tree: Tree, log: [Resolved], proposed_prices: [Fraction]) -> Fraction {
+  layout = Layout(tree)
+  var prices = List<Fraction>(), bound = zero()
+  for at, row in layout.rows {
+    (amount, price) = match row {
+      :demand(amount) => (amount, proposed_prices[at].max(zero()).min(one()))
+      :limit(amount) => (amount, proposed_prices[at].min(zero()))
+    }
+
+    prices.push(price)
+    bound = bound.add(amount.mul(price))
+  }
+
+  bound.sub(total(log, it => {
+    if not it.entry.signed { return zero() }
+    best = Reach(tree, layout, it.named, it.entry.prior).best_use(tree, prices)
+    exact(it.entry.hours).mul(simplex.worth(best, prices))
+  }))
+}
