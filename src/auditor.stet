@@ -43,10 +43,38 @@ pub data Outcome { entry: Entry, shares: List<Share> }
 pub data Share { hours: Fraction, toward: List<Text>, caps: List<Text> }
 
 pub fn audit(tree: Tree, log: [Entry]) -> Audit fails LogError {
+  // Unsigned hours never count.
+  claim if succeeds {
+    every outcome in result.outcomes { outcome.entry.signed or outcome.shares.is_empty() }
+  }
+
+  // No hour counts toward two exclusive requirements.
+  claim if succeeds {
+    every outcome in result.outcomes {
+      every share in outcome.shares { share.toward.count(name => tree.is_exclusive(name)) <= 1 }
+    }
+  }
+
+  // No entry is lost, repeated or changed.
+  claim if succeeds {
+    is_permutation(result.outcomes.map(outcome => outcome.entry), log)
+  }
+
   audit_resolved(tree, work_log.resolve(tree, log))
 }
 
+// Two orders of a log get audits that are the same in every detail.
+pub proof fn order_changes_nothing(tree: Tree, log: [Entry], reordered: [Entry]) {
+  require is_permutation(log, reordered), audit(tree, log) succeeds, audit(tree, reordered) succeeds
+  claim identical(audit(tree, log), audit(tree, reordered))
+
+  work_log.sorting_forgets_order(log, reordered)
+}
+
 fn audit_resolved(tree: Tree, log: [Resolved]) -> Audit {
+  claim verify.is_lawful(tree, result)
+  claim result.outcomes.map(it => it.entry) == log.map(it => it.entry)
+
   allocated = allocation.allocate(tree, log)
   found = Audit {
     standings: standings(tree, allocated.parts),

@@ -26,15 +26,38 @@ pub data Resolved { entry: Entry, named: List<Size> }
 
 // Returns the entries in the order of their ids, so that nothing later depends on the log's order.
 pub fn resolve(tree: Tree, log: [Entry]) -> List<Resolved> {
+  claim if succeeds { is_permutation(result.map(it => it.entry), log) }
+
+  entries = sort_by_id(log)
+  resolved = entries.map(entry => Resolved { entry, named: find_areas(tree, entry) })
+  prove resolved.map(it => it.entry) == entries
+  resolved
+}
+
+fn sort_by_id(log: [Entry]) -> List<Entry> {
+  claim if succeeds { is_permutation(result, log) }
+  claim if succeeds {
+    every at in 1..result.size { result[at - 1].id < result[at].id }
+  }
+
   entries = log.sorted_by(entry => entry.id[..])
   for at, entry in entries {
+    invariant every done in 1..at { entries[done - 1].id < entries[done].id }
+
     if entry.id.is_blank() { fail LogError.blank_id }
 
     // An entry that was copied by mistake would count twice.
     if at > 0 and entries[at - 1].id == entry.id { fail LogError.repeated_id(entry.id) }
   }
 
-  entries.map(entry => Resolved { entry, named: find_areas(tree, entry) })
+  entries
+}
+
+pub proof fn sorting_forgets_order(log: [Entry], reordered: [Entry]) {
+  require is_permutation(log, reordered), sort_by_id(log) succeeds, sort_by_id(reordered) succeeds
+  claim identical(sort_by_id(log), sort_by_id(reordered))
+
+  permutation_sorted(sort_by_id(reordered), sort_by_id(log), (a, b) => a.id < b.id)
 }
 
 fn find_areas(tree: Tree, entry: Entry) -> List<Size> {
