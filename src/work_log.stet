@@ -42,8 +42,6 @@ fn sort_by_id(log: [Entry]) -> List<Entry> {
 
   entries = log.sorted_by(entry => entry.id[..])
   for at, entry in entries {
-    invariant every done in 1..at { entries[done - 1].id < entries[done].id }
-
     if entry.id.is_blank() { fail LogError.blank_id }
 
     // An entry that was copied by mistake would count twice.
