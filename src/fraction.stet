@@ -98,6 +98,12 @@ pub fn Fraction.div(self, divisor: Fraction) -> Fraction {
   @mul(reciprocal)
 }
 
+// Returns the nearest float, for a chart or a percentage, or none if the number is too large.
+pub fn Fraction.to_float(self) -> F64? {
+  x = @widen()
+  x.numerator.divide_to_float(x.denominator)
+}
+
 // Shows the exact value, as 7.25 if a decimal can, and otherwise as 7 1/3.
 pub Fraction is Shown {
   fn text(self) -> Text {

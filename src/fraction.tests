@@ -3,6 +3,7 @@ expect Fraction(1, 3).sub(Fraction(1, 2)) == Fraction(-1, 6)
 expect Fraction(2, 3).mul(Fraction(9, 4)) == Fraction(3, 2)
 expect Fraction(2, 3).div(Fraction(-4, 9)) == Fraction(-3, 2)
 expect Fraction(0, 7) == zero()
+expect Fraction(-29, 4).to_float() == -7.25
 expect total([1, 2, 3], n => Fraction(1, n)) == Fraction(11, 6)
 
 test "a fraction is shown exactly" {
