@@ -21,3 +21,20 @@
 4. Unsigned hours never count.
 5. My prior credit in an area and everything beneath it, combined, is never over that area's cap.
 6. An entry never gives more hours than it has, and only to the areas it names and those above them.
+
+## Other rules
+- Where allocations tie, the choice is fixed but has no meaning, and one new entry can move others'
+  hours. No requirement has priority, and a shortfall isn't spread evenly.
+- Entries that differ only in id and hours are used up in the order of their ids, compared as text.
+  The report lists entries in that order too.
+- Hours that fill nothing more may be left unused, so "Counted" isn't all that a trainee has logged.
+  It can be above "Required", usually because those hours were also needed elsewhere.
+- An ordinary area above an exclusive subarea gets that subarea's hours, even inside another
+  exclusive area.
+- Prior credit uses the caps on the way up from the area that it's credited through, even where
+  exclusivity keeps it from counting toward a capped area.
+- Names and ids are compared exactly, apart from spaces around them in the CSV file. So the command
+  can't refer to a requirement whose name has a semicolon in it, or a space at either end.
+- A blank or repeated name or id, an unknown area, negative hours or an unknown JSON field refuses
+  the whole audit, even in an unsigned entry. An entry with no areas is accepted and never counts.
+- `signed` and `prior` take yes or no, true or false, y or n, or 1 or 0. A blank is refused.
