@@ -42,6 +42,13 @@ test "an entry is split between exclusive requirements, and shared with the othe
   expect not result.qualifies()
 }
 
+test "a trainee who is short by any amount doesn't qualify, even with hours to spare elsewhere" {
+  hours: Hours = each(0, 7, 7.5, 7.999999, 8, 8.000001)
+  tree = Tree([area("top", 50, [area("a", 8), area("b", 1)])])
+  result = audit(tree, [worked("1", hours, "a"), worked("2", 50, "b")])
+  expect result.qualifies() == (hours >= 8)
+}
+
 test "unsigned hours never count" {
   entry = Entry { ..worked("1", 8, "a"), signed: false, prior: each(false, true) }
   result = audit(Tree([area("a", 8)]), [entry])

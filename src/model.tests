@@ -1,8 +1,9 @@
 // Compares the library with a slow model, which tries every way of using each whole hour. The model
 // is written from SPEC.md and NOTES.md, and uses none of the library's rules.
 import random
-import ./auditor { Audit, Entry, Hours, Requirement, Tree, audit }
-import ./fraction { Fraction, total }
+import ./auditor { Audit, Entry, Hours, Requirement, Share, Tree, audit }
+import ./fraction { Fraction, total, zero }
+import ./report
 
 const area_count = 6
 
@@ -169,4 +170,54 @@ test "the order of the log changes nothing" (seed: Int) {
   var log = world.entries(), rng = random.new(seed)
   rng.shuffle(edit log)
   expect audit(Tree(world.requirements(none)), log) == world.audit()
+}
+
+// Returns the cells of one of the report's tables, without its headings.
+fn cells(table: Str) -> List<List<Text>> {
+  table.lines()[1..].map(
+    line => line.split_text("  ").map(cell => "{cell.trim()}").filter(cell => not cell.is_empty())
+  )
+}
+
+fn World.entry_rows(self, at: Int, shares: [Share]) -> List<List<Text>> {
+  entry = @log[at]
+  label = if entry.prior { "{at} (prior)" } else { "{at}" }
+  var rows = List<List<Text>>()
+  for share in shares { rows.push([label, "{share.hours}", share.toward.join(", ")]) }
+
+  left = Fraction(entry.hours).sub(total(shares, it => it.hours))
+  if left != zero() or entry.hours == 0 {
+    rows.push([label, "{left}", if entry.signed { "(not used)" } else { "(unsigned)" }])
+  }
+
+  rows
+}
+
+// Every number is worked out again from the world and the shares, and none from the standings.
+test "the report shows where the hours went, and what they add up to" (seed: Int) {
+  world = World(seed)
+  result = world.audit()
+  [allocation, standings, summary] =
+    report.text(result).split_text("\n\n").list() else panic("a report has three parts")
+  expect cells(allocation)
+    == List
+      .filled_by(world.log.size, at => world.entry_rows(at, result.outcomes[at].shares))
+      .flat_map(rows => rows)
+
+  shares = result.outcomes.flat_map(outcome => outcome.shares)
+  var rows = List<List<Text>>(), all_short = zero()
+  for at, area in world.areas {
+    counted = total(shares.filter(it => it.toward.has("{at}")), it => it.hours)
+    cap_used = total(shares.filter(it => it.caps.has("{at}")), it => it.hours)
+    short = Fraction(area.required).sub(counted).max(zero())
+    var row: List<Text> = ["{at}", "{area.required}", "{counted}", "{short}"]
+    if area.cap is some(cap) { row.push("{cap_used} of {cap}") }
+    rows.push(row)
+    all_short = all_short.add(short)
+  }
+
+  expect cells(standings).sorted() == rows
+  required = Fraction(world.areas.sum(area => area.required))
+  verdict = if all_short == zero() { "Every requirement is met" } else { "Short by {all_short}" }
+  expect summary == "Filled {required.sub(all_short)} of {required} required hours. {verdict}.\n"
 }
