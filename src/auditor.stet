@@ -7,7 +7,7 @@
 pub module
 
 import ./allocation { Part }
-import ./fraction { total, zero }
+import ./fraction { Grain, sum, total, zero }
 import ./requirements { exact }
 import ./verify
 import ./work_log { Resolved }
@@ -89,21 +89,78 @@ fn audit_resolved(tree: Tree, log: [Resolved]) -> Audit {
   found
 }
 
-pub fn Standing.filled(self) -> Fraction { @counted.min(@required) }
+pub fn Standing.filled(self) -> Fraction {
+  claim every grain: Grain {
+    if @is_measured_by(grain) {
+      grain.gives(result, min(grain.count(@counted), grain.count(@required)))
+    }
+  }
 
-pub fn Standing.shortfall(self) -> Fraction { @required.sub(@filled()) }
+  @counted.min(@required)
+}
+
+pub fn Standing.shortfall(self) -> Fraction {
+  claim every grain: Grain {
+    if @is_measured_by(grain) { grain.gives(result, @lacks(grain)) }
+  }
+
+  @required.sub(@filled())
+}
 
 // Returns the hours that count toward nothing.
 pub fn Outcome.unused(self) -> Fraction { exact(@entry.hours).sub(total(@shares, it => it.hours)) }
 
 // These totals add up every requirement, both areas and subareas.
-pub fn Audit.required(self) -> Fraction { total(@standings, it => it.required) }
+pub fn Audit.required(self) -> Fraction {
+  claim every grain: Grain {
+    if @is_measured_by(grain) {
+      grain.gives(result, @standings.sum(it => grain.count(it.required)))
+    }
+  }
 
-pub fn Audit.filled(self) -> Fraction { total(@standings, it => it.filled()) }
+  sum(@standings.map(it => it.required))
+}
 
-pub fn Audit.shortfall(self) -> Fraction { total(@standings, it => it.shortfall()) }
+pub fn Audit.filled(self) -> Fraction {
+  claim every grain: Grain {
+    if @is_measured_by(grain) {
+      grain.gives(result, @standings.sum(it => grain.count(it.required) - it.lacks(grain)))
+    }
+  }
 
-pub fn Audit.qualifies(self) -> Bool { @shortfall().is_zero() }
+  sum(@standings.map(it => it.filled()))
+}
+
+pub fn Audit.shortfall(self) -> Fraction {
+  claim every grain: Grain {
+    if @is_measured_by(grain) { grain.gives(result, @standings.sum(it => it.lacks(grain))) }
+  }
+
+  sum(@standings.map(it => it.shortfall()))
+}
+
+pub fn Audit.qualifies(self) -> Bool {
+  // A trainee qualifies just when every requirement has all of its hours.
+  claim every grain: Grain {
+    if @is_measured_by(grain) {
+      result == every it in @standings { grain.count(it.counted) >= grain.count(it.required) }
+    }
+  }
+
+  @shortfall().is_zero()
+}
+
+internal spec fn Standing.is_measured_by(self, grain: Grain) -> Bool {
+  grain.measures(@required) and grain.measures(@counted)
+}
+
+internal spec fn Audit.is_measured_by(self, grain: Grain) -> Bool {
+  every standing in @standings { standing.is_measured_by(grain) }
+}
+
+internal spec fn Standing.lacks(self, grain: Grain) -> Int {
+  max(grain.count(@required) - grain.count(@counted), 0)
+}
 
 fn standings(tree: Tree, parts: [List<Part>]) -> List<Standing> {
   var standings = tree.areas.map(area => Standing {

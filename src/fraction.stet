@@ -1,5 +1,7 @@
 // Exact fractions of any size. The best allocation can divide an hour into parts such as thirds,
 // and rounding those could break a cap or hide a shortfall.
+part proofs/fraction
+
 import big
 
 // Each number has just one form, so `==` compares values: it's in lowest terms, its denominator is
@@ -12,25 +14,111 @@ pub Fraction is Equal
 type Form = small(Numerator, Denominator) | large(Frozen<Large>)
 type Numerator = Int where it > Int.min_value()
 type Denominator = Int where it > 0
-data Large { numerator: big.Integer, denominator: big.Integer }
+
+data Large { numerator: big.Integer, denominator: big.Integer } where denominator.sign() > 0
+
+// Proofs only know whole numbers, so a claim counts its amounts in grains, such as thirds or
+// millionths. It's stated for every grain that measures those amounts exactly, and `common_grain`
+// shows that there always is one.
+pub spec data Grain { per_unit: Int } where per_unit > 0
+
+// Returns true if the amount is a whole number of grains.
+pub spec fn Grain.measures(self, amount: Fraction) -> Bool {
+  opaque
+  @count(amount) * amount.denominator() == amount.numerator() * @per_unit
+}
+
+pub spec fn Grain.count(self, amount: Fraction) -> Int {
+  opaque
+  amount.numerator() * @per_unit / amount.denominator()
+}
+
+// Returns true if the amount is exactly this many grains.
+pub spec fn Grain.gives(self, amount: Fraction, count: Int) -> Bool {
+  @measures(amount) and @count(amount) == count
+}
+
+// Returns the grain that a product is counted in, such as sixths for halves times thirds.
+pub spec fn Grain.times(self, other: Grain) -> Grain {
+  Grain { per_unit: @per_unit * other.per_unit }
+}
+
+pub spec fn Fraction.numerator(self) -> Int {
+  match @form {
+    :small(numerator, _) => numerator
+    :large(large) => large.numerator.value()
+  }
+}
+
+pub spec fn Fraction.denominator(self) -> Int {
+  claim result > 0
+
+  match @form {
+    :small(_, denominator) => denominator
+    :large(large) => large.denominator.value()
+  }
+}
+
+spec fn Fraction.is_ratio(self, numerator: Int, denominator: Int) -> Bool {
+  @numerator() * denominator == numerator * @denominator()
+}
 
 pub fn Fraction.new(numerator: Int, denominator: Int = 1) -> Fraction {
   require denominator > 0
+  claim result.numerator() * denominator == numerator * result.denominator()
 
   reduce(numerator, denominator)
 }
 
-pub fn zero() -> Fraction { Fraction { form: :small(0, 1) } }
+pub fn zero() -> Fraction {
+  claim every grain: Grain { grain.gives(result, 0) }
 
-pub fn one() -> Fraction { Fraction { form: :small(1, 1) } }
+  Fraction { form: :small(0, 1) }
+}
+
+pub fn one() -> Fraction {
+  claim every grain: Grain { grain.gives(result, grain.per_unit) }
+
+  Fraction { form: :small(1, 1) }
+}
 
 pub fn total<T: Any>(items: [T], amount: fn(T) -> Fraction) -> Fraction {
-  var sum = zero()
-  for item in items { sum = sum.add(amount(item)) }
-  sum
+  var so_far = zero()
+  for item in items { so_far = so_far.add(amount(item)) }
+  so_far
+}
+
+// This is `total` for amounts that are already worked out, which lets a proof follow it.
+pub fn sum(amounts: [Fraction]) -> Fraction {
+  claim every grain: Grain {
+    if every amount in amounts { grain.measures(amount) } {
+      grain.gives(result, amounts.sum(amount => grain.count(amount)))
+    }
+  }
+
+  var so_far = zero()
+  for at, amount in amounts {
+    invariant every grain: Grain {
+      if every done in amounts[..at] { grain.measures(done) } {
+        grain.gives(so_far, amounts[..at].sum(done => grain.count(done)))
+      }
+    }
+
+    so_far = so_far.add(amount)
+  }
+
+  so_far
 }
 
 pub fn Fraction.sign(self) -> Int {
+  claim every grain: Grain {
+    if grain.measures(self) {
+      (result > 0) == (grain.count(self) > 0) and (result < 0) == (grain.count(self) < 0)
+    }
+  } by {
+    sign_in_grains(grain, self)
+  }
+
   match @form {
     :small(numerator, _) => numerator.sign()
     :large(large) => large.numerator.sign()
@@ -44,8 +132,20 @@ pub fn Fraction.is_positive(self) -> Bool { @sign() > 0 }
 pub fn Fraction.is_negative(self) -> Bool { @sign() < 0 }
 
 pub fn Fraction.exceeds(self, other: Fraction) -> Bool {
+  claim result == (@numerator() * other.denominator() > other.numerator() * @denominator())
+  claim every grain: Grain {
+    if grain.measures(self) and grain.measures(other) {
+      result == (grain.count(self) > grain.count(other))
+    }
+  } by {
+    order_in_grains(grain, self, other)
+  }
+
   if @form is :small(a, b) and other.form is :small(c, d) { return i128(a) * d > i128(c) * b }
-  @sub(other).is_positive()
+
+  x = @widen()
+  y = other.widen()
+  x.numerator.mul(y.denominator).compare(y.numerator.mul(x.denominator)) > 0
 }
 
 pub fn Fraction.min(self, other: Fraction) -> Fraction {
@@ -57,6 +157,13 @@ pub fn Fraction.max(self, other: Fraction) -> Fraction {
 }
 
 pub fn Fraction.neg(self) -> Fraction {
+  claim result.is_ratio(-@numerator(), @denominator())
+  claim every grain: Grain {
+    if grain.measures(self) { grain.gives(result, -grain.count(self)) }
+  } by {
+    negation_in_grains(grain, self, result)
+  }
+
   match @form {
     :small(numerator, denominator) => Fraction { form: :small(-numerator, denominator) }
     :large(large) => reduce_large(large.numerator.neg(), large.denominator)
@@ -64,6 +171,15 @@ pub fn Fraction.neg(self) -> Fraction {
 }
 
 pub fn Fraction.add(self, other: Fraction) -> Fraction {
+  claim is_sum(result, self, other)
+  claim every grain: Grain {
+    if grain.measures(self) and grain.measures(other) {
+      grain.gives(result, grain.count(self) + grain.count(other))
+    }
+  } by {
+    sum_in_grains(grain, self, other, result)
+  }
+
   if @form is :small(a, b) and other.form is :small(c, d) {
     if b == d { return reduce(i128(a) + c, b) }
     return reduce(i128(a) * d + i128(c) * b, i128(b) * d)
@@ -75,9 +191,28 @@ pub fn Fraction.add(self, other: Fraction) -> Fraction {
   reduce_large(numerator, x.denominator.mul(y.denominator))
 }
 
-pub fn Fraction.sub(self, other: Fraction) -> Fraction { @add(other.neg()) }
+pub fn Fraction.sub(self, other: Fraction) -> Fraction {
+  claim every grain: Grain {
+    if grain.measures(self) and grain.measures(other) {
+      grain.gives(result, grain.count(self) - grain.count(other))
+    }
+  }
+
+  @add(other.neg())
+}
 
 pub fn Fraction.mul(self, other: Fraction) -> Fraction {
+  claim result.is_ratio(@numerator() * other.numerator(), @denominator() * other.denominator())
+  claim every first: Grain {
+    every second: Grain {
+      if first.measures(self) and second.measures(other) {
+        first.times(second).gives(result, first.count(self) * second.count(other))
+      }
+    }
+  } by {
+    product_in_grains(first, second, self, other, result)
+  }
+
   if @form is :small(a, b) and other.form is :small(c, d) {
     return reduce(i128(a) * c, i128(b) * d)
   }
@@ -138,6 +273,8 @@ fn decimal_places(numerator: big.Integer, denominator: big.Integer) -> Text? {
 }
 
 fn Fraction.widen(self) -> Large {
+  claim result.numerator.value() == @numerator() and result.denominator.value() == @denominator()
+
   match @form {
     :small(a, b) => Large {
       numerator: big.Integer.from_int(a),
@@ -148,6 +285,9 @@ fn Fraction.widen(self) -> Large {
 }
 
 fn reduce(numerator: i128, denominator: i128) -> Fraction {
+  require denominator > 0
+  claim result.is_ratio(numerator, denominator)
+
   if small_parts(Int.of(numerator), Int.of(denominator)) is some((a, b)) {
     if b == 1 { return Fraction { form: :small(a, 1) } }
     common = a.gcd(b)
@@ -158,10 +298,13 @@ fn reduce(numerator: i128, denominator: i128) -> Fraction {
 }
 
 fn reduce_large(numerator: big.Integer, denominator: big.Integer) -> Fraction {
+  require denominator.sign() > 0
+  claim result.is_ratio(numerator.value(), denominator.value())
+
   common = numerator.magnitude.gcd(denominator.magnitude).to_integer()
   lowest = Large {
-    numerator: divide(numerator, common).quotient,
-    denominator: divide(denominator, common).quotient,
+    numerator: divide_exactly(numerator, common),
+    denominator: divide_exactly(denominator, common),
   }
 
   match small_parts(lowest.numerator.to_int(), lowest.denominator.to_int()) {
@@ -176,4 +319,13 @@ fn small_parts(numerator: Int?, denominator: Int?) -> (Numerator, Denominator)? 
 
 fn divide(dividend: big.Integer, divisor: big.Integer) -> big.Division {
   dividend.div_rem_floor(divisor) else panic("a denominator is never zero")
+}
+
+// The library's gcd isn't proved, so this checks it.
+fn divide_exactly(dividend: big.Integer, factor: big.Integer) -> big.Integer {
+  claim result.value() * factor.value() == dividend.value()
+
+  split = divide(dividend, factor)
+  if not split.remainder.is_zero() { panic("a common factor leaves no remainder") }
+  split.quotient
 }
