@@ -8,7 +8,7 @@ pub module
 
 import ./allocation { Part }
 import ./fraction { Grain, sum, total, zero }
-import ./requirements { exact }
+import ./requirements { exact, listed }
 import ./verify
 import ./work_log { Resolved }
 
@@ -61,6 +61,23 @@ pub fn audit(tree: Tree, log: [Entry]) -> Audit fails LogError {
   }
 
   audit_resolved(tree, work_log.resolve(tree, log))
+}
+
+// No hour counts toward two of the requirements that the office marked as exclusive.
+pub proof fn exclusive_marks_are_kept(
+  written: [Requirement],
+  log: [Entry],
+  first: Requirement,
+  second: Requirement,
+) {
+  require Tree(written) succeeds, audit(Tree(written), log) succeeds
+  require listed(written).has(first), listed(written).has(second), first.name != second.name
+  require first.exclusive, second.exclusive
+  claim every outcome in audit(Tree(written), log).outcomes {
+    every share in outcome.shares {
+      not (share.toward.has(first.name) and share.toward.has(second.name))
+    }
+  }
 }
 
 // Two orders of a log get audits that are the same in every detail.

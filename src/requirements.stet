@@ -1,11 +1,21 @@
 // The office's tree of requirements, and its rule for which of them can share an hour.
+part proofs/requirements
+
 import json { Json }
 import ./fraction { Fraction }
 
 // Hours as the office writes them, which is to at most six decimal places.
 pub type Hours = Decimal(6) where it >= 0, "can't be negative"
 
-pub fn exact(hours: Hours) -> Fraction { Fraction(hours.units, 1_000_000) }
+pub fn exact(hours: Hours) -> Fraction {
+  claim is_exactly(result, hours)
+
+  Fraction(hours.units, 1_000_000)
+}
+
+pub spec fn is_exactly(amount: Fraction, hours: Hours) -> Bool {
+  amount.numerator() * 1_000_000 == hours.units * amount.denominator()
+}
 
 // A skill area or a subarea. Entries refer to it by its name, so no two may have the same one.
 pub data Requirement {
@@ -17,6 +27,12 @@ pub data Requirement {
 }
 
 Requirement is Json
+
+// Every requirement at any depth, in the order that the office wrote them.
+pub spec fn listed(requirements: [Requirement]) -> [Requirement] {
+  last = requirements.last() else return []
+  listed(requirements[..requirements.size - 1]) + [last] + listed(last.subareas)
+}
 
 pub type TreeError = blank_name | repeated_name(Text)
 
@@ -42,34 +58,102 @@ pub data Area {
 }
 
 // The requirements in the order that they were written, with each one before its subareas.
-pub type Tree { internal readonly areas: List<Area> = [], positions: Map<Text, Size> = Map() }
+pub type Tree { internal readonly areas: List<Area>, positions: Map<Text, Size> }
+  claim is_indexed(@areas, @positions)
+  claim is_nested(@areas, 0, none)
+  claim every at in 0..@areas.size { inherits(@areas, at) }
+
+// A Tree that's still being built, so an area's `end` may not be final.
+type Draft { areas: List<Area> = [], positions: Map<Text, Size> = Map() }
 
 pub fn Tree.new(requirements: [Requirement]) -> Tree fails TreeError {
-  var tree = Tree {}
-  for requirement in requirements { tree.add(requirement, none, 0) }
-  tree
+  // The tree has what the office wrote, and nothing else.
+  claim if succeeds { is_as_written(result.areas, 0, listed(requirements)) }
+
+  // Only a blank or repeated name is refused.
+  claim succeeds == has_good_names(listed(requirements))
+
+  var draft = Draft {}
+  draft.add(requirements, none, 0)
+  Draft { areas, positions } = take draft
+  Tree { areas, positions }
 }
 
-fn Tree.add(edit self, requirement: Requirement, parent: Size?, depth: Size) {
-  if requirement.name.is_blank() { fail TreeError.blank_name }
-  if @positions.has(requirement.name) { fail TreeError.repeated_name(requirement.name) }
+pub spec fn has_good_names(written: [Requirement]) -> Bool {
+  every at in 0..written.size {
+    not written[at].name.is_blank()
+      and every earlier in 0..at { written[earlier].name != written[at].name }
+  }
+}
 
-  at = @areas.size
+// Returns true if the areas from `start` on are just these requirements.
+pub spec fn is_as_written(areas: [Area], start: Int, written: [Requirement]) -> Bool {
+  start >= 0
+    and areas.size == start + written.size
+    and every at in start..areas.size { areas[at].is_as_written(at, written[at - start]) }
+}
+
+pub spec fn Area.is_as_written(self, at: Int, written: Requirement) -> Bool {
+  @name == written.name
+    and @is_exclusive == written.exclusive
+    and is_exactly(@required, written.hours)
+    and @end == at + 1 + listed(written.subareas).size
+    and match written.prior_cap {
+      some(hours) => @prior_cap is some(cap) and is_exactly(cap, hours)
+      none => @prior_cap is none
+    }
+}
+
+fn Draft.add(edit self, requirements: [Requirement], parent: Size?, depth: Size) fails TreeError {
+  spec start = (old @areas).size
+  proved require is_indexed(@areas, @positions)
+  proved require if parent is some(above) { above < @areas.size }
+  claim if succeeds { @extends(old @areas, requirements, parent) }
+  claim if are_new(listed(requirements), old @areas) { succeeds }
+
   inherited_owner = if parent is some(above) { @areas[above].owner } else { none }
-  @positions[requirement.name] = at
-  @areas.push(Area {
-    name: requirement.name,
-    required: exact(requirement.hours),
-    prior_cap: requirement.prior_cap.map(cap => exact(cap)),
-    is_exclusive: requirement.exclusive,
-    parent,
-    depth,
-    end: at + 1,
-    owner: if requirement.exclusive { at } else { inherited_owner },
-  })
+  for done, requirement in requirements {
+    invariant @extends(old @areas, requirements[..done], parent)
 
-  for subarea in requirement.subareas { @add(subarea, at, depth + 1) }
-  @areas[at].end = @areas.size
+    proof listed_splits(requirements, done)
+    spec earlier = listed(requirements[..done])
+    prove identical(listed(requirements)[earlier.size], requirement)
+    prove every i in 0..earlier.size { identical(listed(requirements)[i], earlier[i]) }
+    prove every i in 0..listed(requirement.subareas).size {
+      identical(listed(requirements)[earlier.size + 1 + i], listed(requirement.subareas)[i])
+    }
+
+    if requirement.name.is_blank() { fail TreeError.blank_name }
+    if @positions.has(requirement.name) { fail TreeError.repeated_name(requirement.name) }
+
+    at = @areas.size
+    spec before = @areas
+    @positions[requirement.name] = at
+    @areas.push(Area {
+      name: requirement.name,
+      required: exact(requirement.hours),
+      prior_cap: requirement.prior_cap.map(cap => exact(cap)),
+      is_exclusive: requirement.exclusive,
+      parent,
+      depth,
+      end: at + 1,
+      owner: if requirement.exclusive { at } else { inherited_owner },
+    })
+
+    prove if are_new(listed(requirements), old @areas) {
+      are_new(listed(requirement.subareas), @areas)
+    }
+
+    @add(requirement.subareas, at, depth + 1)
+    @areas[at].end = @areas.size
+    prove every i in 0..at { identical(@areas[i], before[i]) }
+    prove is_indexed(@areas, @positions)
+    prove is_nested(@areas, start, parent)
+    prove every i in start..@areas.size { inherits(@areas, i) }
+    prove listed(requirements[..done + 1])
+      == listed(requirements[..done]) + [requirement] + listed(requirement.subareas)
+    prove is_as_written(@areas, start, listed(requirements[..done + 1]))
+  }
 }
 
 internal fn Tree.find(self, name: Str) -> Size? { try @positions.get(name) }

@@ -1,0 +1,67 @@
+// What a Tree keeps to, and how far a Draft has got.
+part of requirements
+
+spec fn is_indexed(areas: [Area], positions: Map<Text, Size>) -> Bool {
+  (every at in 0..areas.size { positions.get(areas[at].name) == at })
+    and every name, at in positions { at < areas.size and areas[at].name == name }
+}
+
+// Returns true if the areas from `start` on are whole subtrees, whose tops have this parent.
+spec fn is_nested(areas: [Area], start: Size, top: Size?) -> Bool {
+  (every at in start..areas.size { at < areas[at].end <= areas.size })
+    and (every outer in start..areas.size {
+      every inner in outer + 1..areas.size {
+        if inner < areas[outer].end {
+          areas[inner].end <= areas[outer].end
+            and areas[inner].parent is some(parent)
+            and parent >= outer
+        }
+      }
+    })
+    and every at in start..areas.size {
+      areas[at].parent == top
+        or (areas[at].parent is some(parent) and start <= parent < at < areas[parent].end)
+    }
+}
+
+spec fn inherits(areas: [Area], at: Int) -> Bool {
+  if not (0 <= at < areas.size) { return false }
+  area = areas[at]
+  match area.parent {
+    some(parent) => parent < at
+      and if area.is_exclusive { area.owner == at } else { area.owner == areas[parent].owner }
+    none => if area.is_exclusive { area.owner == at } else { area.owner is none }
+  }
+}
+
+spec fn Draft.extends(self, before: [Area], added: [Requirement], parent: Size?) -> Bool {
+  is_as_written(@areas, before.size, listed(added))
+    and (every at in 0..before.size { identical(@areas[at], before[at]) })
+    and (every at in before.size..@areas.size { not @areas[at].name.is_blank() })
+    and is_indexed(@areas, @positions)
+    and is_nested(@areas, before.size, parent)
+    and every at in before.size..@areas.size { inherits(@areas, at) }
+}
+
+spec fn are_new(written: [Requirement], areas: [Area]) -> Bool {
+  has_good_names(written) and every requirement in written {
+    every area in areas { area.name != requirement.name }
+  }
+}
+
+proof fn listed_joins(first: [Requirement], second: [Requirement]) {
+  claim identical(listed(first + second), listed(first) + listed(second))
+}
+
+proof fn listed_splits(requirements: [Requirement], at: Int) {
+  require 0 <= at < requirements.size
+  claim identical(
+    listed(requirements),
+    listed(requirements[..at])
+      + [requirements[at]]
+      + listed(requirements[at].subareas)
+      + listed(requirements[at + 1..]),
+  )
+
+  listed_joins(requirements[..at + 1], requirements[at + 1..])
+}
