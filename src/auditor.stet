@@ -43,6 +43,9 @@ pub data Outcome { entry: Entry, shares: List<Share> }
 pub data Share { hours: Fraction, toward: List<Text>, caps: List<Text> }
 
 pub fn audit(tree: Tree, log: [Entry]) -> Audit fails LogError {
+  // Only a blank or repeated id, or an unknown area, refuses an audit.
+  claim succeeds == work_log.is_acceptable(tree, log)
+
   // Unsigned hours never count.
   claim if succeeds {
     every outcome in result.outcomes { outcome.entry.signed or outcome.shares.is_empty() }
@@ -80,10 +83,12 @@ pub proof fn exclusive_marks_are_kept(
   }
 }
 
-// Two orders of a log get audits that are the same in every detail.
+// Two orders of a log are both refused, or get audits that are the same in every detail.
 pub proof fn order_changes_nothing(tree: Tree, log: [Entry], reordered: [Entry]) {
-  require is_permutation(log, reordered), audit(tree, log) succeeds, audit(tree, reordered) succeeds
-  claim identical(audit(tree, log), audit(tree, reordered))
+  require is_permutation(log, reordered)
+  claim if audit(tree, log) fails { audit(tree, reordered) fails }
+  claim if audit(tree, log) returns _ { audit(tree, reordered) returns _ }
+  claim if audit(tree, log) succeeds { identical(audit(tree, log), audit(tree, reordered)) }
 
   work_log.sorting_forgets_order(log, reordered)
 }

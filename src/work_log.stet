@@ -24,9 +24,25 @@ pub LogError is Shown {
 // An entry, with the positions in the tree of the areas that it names, in order and once each.
 pub data Resolved { entry: Entry, named: List<Size> }
 
+// Returns true if the log has none of the mistakes that refuse an audit.
+pub spec fn is_acceptable(tree: Tree, log: [Entry]) -> Bool {
+  has_good_ids(log) and every entry in log { names_known_areas(tree, entry) }
+}
+
+spec fn has_good_ids(log: [Entry]) -> Bool {
+  log.all_distinct(entry => entry.id) and every entry in log { not entry.id.is_blank() }
+}
+
+spec fn names_known_areas(tree: Tree, entry: Entry) -> Bool {
+  every name in entry.areas {
+    any area in tree.areas { area.name == name }
+  }
+}
+
 // Returns the entries in the order of their ids, so that nothing later depends on the log's order.
 pub fn resolve(tree: Tree, log: [Entry]) -> List<Resolved> {
   claim if succeeds { is_permutation(result.map(it => it.entry), log) }
+  claim succeeds == is_acceptable(tree, log)
 
   entries = sort_by_id(log)
   resolved = entries.map(entry => Resolved { entry, named: find_areas(tree, entry) })
@@ -35,13 +51,20 @@ pub fn resolve(tree: Tree, log: [Entry]) -> List<Resolved> {
 }
 
 fn sort_by_id(log: [Entry]) -> List<Entry> {
+  claim succeeds == has_good_ids(log)
   claim if succeeds { is_permutation(result, log) }
   claim if succeeds {
     every at in 1..result.size { result[at - 1].id < result[at].id }
   }
 
   entries = log.sorted_by(entry => entry.id[..])
+  proof permutation_distinct(entries, log, entry => entry.id)
   for at, entry in entries {
+    invariant every i in 0..at { not entries[i].id.is_blank() }
+    invariant every i in 0..at {
+      every j in 0..i { entries[j].id < entries[i].id }
+    }
+
     if entry.id.is_blank() { fail LogError.blank_id }
 
     // An entry that was copied by mistake would count twice.
@@ -52,13 +75,19 @@ fn sort_by_id(log: [Entry]) -> List<Entry> {
 }
 
 pub proof fn sorting_forgets_order(log: [Entry], reordered: [Entry]) {
-  require is_permutation(log, reordered), sort_by_id(log) succeeds, sort_by_id(reordered) succeeds
-  claim identical(sort_by_id(log), sort_by_id(reordered))
+  require is_permutation(log, reordered)
+  claim (sort_by_id(log) succeeds) == (sort_by_id(reordered) succeeds)
+  claim if sort_by_id(log) succeeds { identical(sort_by_id(log), sort_by_id(reordered)) }
 
-  permutation_sorted(sort_by_id(reordered), sort_by_id(log), (a, b) => a.id < b.id)
+  permutation_distinct(log, reordered, entry => entry.id)
+  if sort_by_id(log) succeeds {
+    permutation_sorted(sort_by_id(reordered), sort_by_id(log), (a, b) => a.id < b.id)
+  }
 }
 
 fn find_areas(tree: Tree, entry: Entry) -> List<Size> {
+  claim succeeds == names_known_areas(tree, entry)
+
   var named = List<Size>()
   for name in entry.areas {
     named.push(tree.find(name) else fail LogError.unknown_area(entry.id, name))

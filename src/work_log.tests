@@ -1,3 +1,4 @@
+import random
 import ./requirements { Requirement }
 
 fn tree() -> Tree {
@@ -17,3 +18,26 @@ test "entries are sorted, and so are their areas" {
 expect resolve(tree(), [entry("a"), entry("b"), entry("a")]) fails LogError.repeated_id("a")
 expect resolve(tree(), [entry(" ")]) fails LogError.blank_id
 expect resolve(tree(), [entry("a", ["Wiring"])]) fails LogError.unknown_area("a", "Wiring")
+
+type Id = blank | a | b | c
+data Drawn { id: Id, has_unknown_area: Bool }
+
+fn refusal(log: [Entry]) -> Text? {
+  _ = resolve(tree(), log) catch e { return "{e}" }
+  none
+}
+
+test "a log with several mistakes gets the same refusal in any order" (
+  drawn: List<Drawn>,
+  seed: Int,
+) {
+  log = drawn.map(
+    it => entry(
+      if it.id == :blank { "" } else { it.id.name },
+      if it.has_unknown_area { ["welding"] } else { ["wiring"] },
+    )
+  )
+  var reordered = copy log, rng = random.new(seed)
+  rng.shuffle(edit reordered)
+  expect refusal(reordered) == refusal(log)
+}
