@@ -7,8 +7,10 @@
 pub module
 
 import ./allocation { Part }
-import ./fraction { Grain, sum, total, zero }
-import ./requirements { exact, listed }
+import ./fraction { Grain, sum }
+import ./requirements { exact, in_grains, listed, measures_hours }
+import ./rules
+import ./tally
 import ./verify
 import ./work_log { Resolved }
 
@@ -58,6 +60,15 @@ pub fn audit(tree: Tree, log: [Entry]) -> Audit fails LogError {
     }
   }
 
+  // The allocation keeps every rule, and the standings are what it adds up to.
+  claim if succeeds {
+    every grain: Grain {
+      if rules.measures(grain, tree, result.outcomes) {
+        rules.is_lawful(tree, result.outcomes, grain) and rules.adds_up(tree, result, grain)
+      }
+    }
+  }
+
   // No entry is lost, repeated or changed.
   claim if succeeds {
     is_permutation(result.outcomes.map(outcome => outcome.entry), log)
@@ -95,13 +106,16 @@ pub proof fn order_changes_nothing(tree: Tree, log: [Entry], reordered: [Entry])
 
 fn audit_resolved(tree: Tree, log: [Resolved]) -> Audit {
   claim verify.is_lawful(tree, result)
+  claim every grain: Grain {
+    if rules.measures(grain, tree, result.outcomes) {
+      rules.is_lawful(tree, result.outcomes, grain) and rules.adds_up(tree, result, grain)
+    }
+  }
+
   claim result.outcomes.map(it => it.entry) == log.map(it => it.entry)
 
   allocated = allocation.allocate(tree, log)
-  found = Audit {
-    standings: standings(tree, allocated.parts),
-    outcomes: outcomes(tree, log, allocated.parts),
-  }
+  found = tally.add_up(tree, outcomes(tree, log, allocated.parts))
 
   if not verify.is_lawful(tree, found) { panic("the allocation breaks a rule") }
   if found.shortfall() != verify.shortfall_bound(tree, log, allocated.prices) {
@@ -130,7 +144,15 @@ pub fn Standing.shortfall(self) -> Fraction {
 }
 
 // Returns the hours that count toward nothing.
-pub fn Outcome.unused(self) -> Fraction { exact(@entry.hours).sub(total(@shares, it => it.hours)) }
+pub fn Outcome.unused(self) -> Fraction {
+  claim every grain: Grain {
+    if measures_hours(grain) and rules.measures_shares(grain, self) {
+      grain.gives(result, in_grains(@entry.hours, grain) - rules.hours_given(self, grain))
+    }
+  }
+
+  exact(@entry.hours).sub(sum(@shares.map(it => it.hours)))
+}
 
 // These totals add up every requirement, both areas and subareas.
 pub fn Audit.required(self) -> Fraction {
@@ -182,31 +204,6 @@ internal spec fn Audit.is_measured_by(self, grain: Grain) -> Bool {
 
 internal spec fn Standing.lacks(self, grain: Grain) -> Int {
   max(grain.count(@required) - grain.count(@counted), 0)
-}
-
-fn standings(tree: Tree, parts: [List<Part>]) -> List<Standing> {
-  var standings = tree.areas.map(area => Standing {
-    name: area.name,
-    depth: area.depth,
-    required: area.required,
-    counted: zero(),
-    prior_cap: area.prior_cap,
-    cap_used: zero(),
-  })
-
-  for list in parts {
-    for part in list {
-      for at in part.toward {
-        standings[at].counted = standings[at].counted.add(part.hours)
-      }
-
-      for at in part.caps {
-        standings[at].cap_used = standings[at].cap_used.add(part.hours)
-      }
-    }
-  }
-
-  standings
 }
 
 fn outcomes(tree: Tree, log: [Resolved], parts: [List<Part>]) -> List<Outcome> {

@@ -52,7 +52,7 @@ test "a trainee who is short by any amount doesn't qualify, even with hours to s
 test "unsigned hours never count" {
   entry = Entry { ..worked("1", 8, "a"), signed: false, prior: each(false, true) }
   result = audit(Tree([area("a", 8)]), [entry])
-  expect result.filled() == zero() and result.outcomes[0].unused() == Fraction(8)
+  expect result.filled() == fraction.zero() and result.outcomes[0].unused() == Fraction(8)
 }
 
 test "hours count toward the areas above, and not those beneath" {

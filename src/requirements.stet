@@ -2,19 +2,31 @@
 part proofs/requirements
 
 import json { Json }
-import ./fraction { Fraction }
+import ./fraction { Fraction, Grain }
 
 // Hours as the office writes them, which is to at most six decimal places.
 pub type Hours = Decimal(6) where it >= 0, "can't be negative"
 
 pub fn exact(hours: Hours) -> Fraction {
   claim is_exactly(result, hours)
+  claim every grain: Grain {
+    if measures_hours(grain) { grain.gives(result, in_grains(hours, grain)) }
+  } by {
+    hours_in_grains(result, hours, grain)
+  }
 
   Fraction(hours.units, 1_000_000)
 }
 
 pub spec fn is_exactly(amount: Fraction, hours: Hours) -> Bool {
   amount.numerator() * 1_000_000 == hours.units * amount.denominator()
+}
+
+// Returns true if the grain measures any Hours.
+pub spec fn measures_hours(grain: Grain) -> Bool { grain.per_unit % 1_000_000 == 0 }
+
+pub spec fn in_grains(hours: Hours, grain: Grain) -> Int {
+  hours.units * (grain.per_unit / 1_000_000)
 }
 
 // A skill area or a subarea. Entries refer to it by its name, so no two may have the same one.
@@ -158,6 +170,29 @@ fn Draft.add(edit self, requirements: [Requirement], parent: Size?, depth: Size)
 
 internal fn Tree.find(self, name: Str) -> Size? { try @positions.get(name) }
 
+// Returns the areas that have these names, once each and in the tree's order.
+internal fn Tree.find_all(self, names: [Text]) -> List<Size> {
+  claim @is_selection(result)
+  claim every at, area in @areas { result.has(at) == names.has(area.name) }
+
+  var found = names.filter_map(name => @find(name))
+  found.sort()
+  found.dedup()
+  found
+}
+
+// Returns true if these are positions in the tree, once each and in order.
+internal spec fn Tree.is_selection(self, areas: [Size]) -> Bool {
+  every i in 0..areas.size {
+    areas[i] < @areas.size and every j in 0..i { areas[j] < areas[i] }
+  }
+}
+
+// This is `contains` for claims, which may ask it of any numbers.
+internal spec fn Tree.covers(self, outer: Int, inner: Int) -> Bool {
+  0 <= outer <= inner < @areas.size and inner < @areas[outer].end
+}
+
 pub fn Tree.is_exclusive(self, name: Str) -> Bool {
   @find(name) is some(at) and @areas[at].is_exclusive
 }
@@ -169,10 +204,28 @@ internal fn Tree.contains(self, outer: Size, inner: Size) -> Bool {
 
 // Returns these areas and all those above them, once each and in the tree's order.
 internal fn Tree.with_ancestors(self, areas: [Size]) -> List<Size> {
+  claim @is_selection(result)
+  claim every at in 0..@areas.size {
+    result.has(at) == any area in areas { @covers(at, area) }
+  }
+
   var found = List<Size>()
-  for area in areas {
+  for done, area in areas {
+    invariant every at in found { at < @areas.size }
+    invariant every at in 0..@areas.size {
+      found.has(at) == any inner in areas[..done] { @covers(at, inner) }
+    }
+
+    spec before = found
     var next: Size? = area
     while next is some(at) {
+      invariant every it in found { it < @areas.size }
+      invariant if next is some(it) { it == area or @covers(it, area) }
+      invariant every it in 0..@areas.size {
+        found.has(it)
+          == (before.has(it) or (@covers(it, area) and (next is not some(left) or it > left)))
+      }
+
       found.push(at)
       next = @areas[at].parent
     }

@@ -1,17 +1,32 @@
 // Checks a finished audit without trusting the solver. Every audit passes through here.
 import ./auditor { Audit, Outcome, Share }
-import ./fraction { Fraction, one, total, zero }
-import ./requirements { Tree, exact }
+import ./fraction { Fraction, Grain, one, total, zero }
+import ./requirements { Tree, exact, measures_hours }
+import ./rules
 import ./simplex
 import ./uses { Layout, Reach }
 import ./work_log { Entry, Resolved }
 
 pub fn is_lawful(tree: Tree, audit: Audit) -> Bool {
+  claim every grain: Grain {
+    if result
+        and rules.measures(grain, tree, audit.outcomes)
+        and rules.adds_up(tree, audit, grain) {
+      rules.is_lawful(tree, audit.outcomes, grain)
+    }
+  }
+
   audit.outcomes.all(outcome => is_lawful_outcome(tree, outcome))
     and audit.standings.all(it => it.prior_cap is not some(cap) or not it.cap_used.exceeds(cap))
 }
 
 fn is_lawful_outcome(tree: Tree, outcome: Outcome) -> Bool {
+  claim every grain: Grain {
+    if result and measures_hours(grain) and rules.measures_shares(grain, outcome) {
+      rules.is_lawful_outcome(tree, outcome, grain)
+    }
+  }
+
   (outcome.entry.signed or outcome.shares.is_empty())
     and not outcome.unused().is_negative()
     and outcome.shares.all(share => is_lawful_share(tree, outcome.entry, share))
@@ -26,17 +41,34 @@ fn is_lawful_share(tree: Tree, entry: Entry, share: Share) -> Bool {
 // Returns true if the share counts toward distinct areas that can share an hour, each of which is
 // at or above an area that the entry names and whose caps the share has used.
 fn is_within_reach(tree: Tree, entry: Entry, share: Share) -> Bool {
-  toward = Set.of(share.toward.filter_map(name => tree.find(name))).keys()
+  claim if result { rules.is_within_reach(tree, entry, share) }
+  claim if result { rules.keeps_exclusives_apart(tree, share) }
+
+  toward = tree.find_all(share.toward)
   if toward.size != share.toward.size { return false }
 
-  named = entry.areas.filter_map(name => tree.find(name))
-  through = named.filter(at => not entry.prior or uses_every_cap(tree, share, at))
+  through =
+    tree.find_all(entry.areas).filter(at => not entry.prior or uses_every_cap(tree, share, at))
   reached = tree.with_ancestors(through)
   innermost_owner = toward.filter_map(at => tree.areas[at].owner).max()
+  prove every at in through { rules.is_way_in(tree, entry, share, at) }
+  prove every a in toward {
+    every b in toward {
+      if tree.is_open(a, innermost_owner) and tree.is_open(b, innermost_owner) {
+        not rules.clash(tree, a, b)
+      }
+    }
+  } by {
+    tree.owner_is_nearest(a)
+    tree.owner_is_nearest(b)
+  }
+
   toward.all(at => reached.has(at) and tree.is_open(at, innermost_owner))
 }
 
 fn uses_every_cap(tree: Tree, share: Share, named: Size) -> Bool {
+  claim result == rules.uses_every_cap(tree, share, named)
+
   tree.with_ancestors([named])
     .all(at => tree.areas[at].prior_cap is none or share.caps.has(tree.areas[at].name))
 }

@@ -35,7 +35,7 @@ pub proof fn finer_measures(first: Grain, second: Grain, amount: Fraction) {
   count_from_ratio(first.times(second), amount, first.per_unit * second.count(amount))
 }
 
-proof fn count_from_ratio(grain: Grain, amount: Fraction, count: Int) {
+pub proof fn count_from_ratio(grain: Grain, amount: Fraction, count: Int) {
   claim grain.gives(amount, count) == amount.is_ratio(count, grain.per_unit)
 }
 

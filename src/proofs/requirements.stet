@@ -65,3 +65,25 @@ proof fn listed_splits(requirements: [Requirement], at: Int) {
 
   listed_joins(requirements[..at + 1], requirements[at + 1..])
 }
+
+pub proof fn hours_in_grains(amount: Fraction, hours: Hours, grain: Grain) {
+  claim if is_exactly(amount, hours) and measures_hours(grain) {
+    grain.gives(amount, in_grains(hours, grain))
+  }
+
+  fraction.count_from_ratio(grain, amount, in_grains(hours, grain))
+}
+
+// An area's owner is the innermost exclusive area that covers it.
+internal proof fn Tree.owner_is_nearest(self, at: Int) {
+  require 0 <= at < @areas.size
+  decreases at
+  claim if @areas[at].owner is some(owner) { @covers(owner, at) and @areas[owner].is_exclusive }
+  claim every outer in 0..@areas.size {
+    if @covers(outer, at) and @areas[outer].is_exclusive {
+      @areas[at].owner is some(owner) and owner >= outer
+    }
+  }
+
+  if @areas[at].parent is some(parent) { @owner_is_nearest(parent) }
+}

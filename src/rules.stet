@@ -1,0 +1,109 @@
+// The rules of SPEC.md and NOTES.md, in the words that claims use. None of this runs, and it shares
+// no code with the solver or the checks. Hours are counted in grains, as fraction.stet explains.
+import ./auditor { Audit, Entry, Outcome, Share }
+import ./fraction { Grain }
+import ./requirements { Tree, in_grains, measures_hours }
+
+pub spec fn is_lawful(tree: Tree, outcomes: [Outcome], grain: Grain) -> Bool {
+  (every outcome in outcomes { is_lawful_outcome(tree, outcome, grain) })
+    and every area in tree.areas {
+      if area.prior_cap is some(cap) { cap_used(outcomes, area.name, grain) <= grain.count(cap) }
+    }
+}
+
+pub spec fn is_lawful_outcome(tree: Tree, outcome: Outcome, grain: Grain) -> Bool {
+  (outcome.entry.signed or outcome.shares.is_empty())
+    and hours_given(outcome, grain) <= in_grains(outcome.entry.hours, grain)
+    and every share in outcome.shares {
+      grain.count(share.hours) >= 0
+        and is_within_reach(tree, outcome.entry, share)
+        and keeps_exclusives_apart(tree, share)
+    }
+}
+
+// An hour only counts toward an area that it's credited through, or one above that.
+pub spec fn is_within_reach(tree: Tree, entry: Entry, share: Share) -> Bool {
+  every at, area in tree.areas {
+    if share.toward.has(area.name) {
+      any named in 0..tree.areas.size {
+        tree.covers(at, named) and is_way_in(tree, entry, share, named)
+      }
+    }
+  }
+}
+
+// It can be credited through an area that its entry names. Prior credit then uses every cap on the
+// way up from there.
+pub spec fn is_way_in(tree: Tree, entry: Entry, share: Share, at: Int) -> Bool {
+  0 <= at < tree.areas.size
+    and entry.areas.has(tree.areas[at].name)
+    and (not entry.prior or uses_every_cap(tree, share, at))
+}
+
+pub spec fn uses_every_cap(tree: Tree, share: Share, from: Int) -> Bool {
+  every at, area in tree.areas {
+    if tree.covers(at, from) and area.prior_cap is not none { share.caps.has(area.name) }
+  }
+}
+
+pub spec fn keeps_exclusives_apart(tree: Tree, share: Share) -> Bool {
+  every a, first in tree.areas {
+    every b, second in tree.areas {
+      if share.toward.has(first.name) and share.toward.has(second.name) { not clash(tree, a, b) }
+    }
+  }
+}
+
+// Parts of two exclusive areas can't share an hour, unless one is an ordinary area above the other.
+pub spec fn clash(tree: Tree, a: Int, b: Int) -> Bool {
+  first = tree.areas.get(a) else return false
+  second = tree.areas.get(b) else return false
+  first.owner is not none
+    and second.owner is not none
+    and first.owner != second.owner
+    and (first.is_exclusive or not tree.covers(a, b))
+    and (second.is_exclusive or not tree.covers(b, a))
+}
+
+// Each requirement has a standing, whose hours are the sums of the shares.
+pub spec fn adds_up(tree: Tree, audit: Audit, grain: Grain) -> Bool {
+  audit.standings.size == tree.areas.size and every at, area in tree.areas {
+    standing = audit.standings[at]
+    standing.name == area.name
+      and identical(standing.required, area.required)
+      and identical(standing.prior_cap, area.prior_cap)
+      and grain.gives(standing.counted, counted(audit.outcomes, area.name, grain))
+      and grain.gives(standing.cap_used, cap_used(audit.outcomes, area.name, grain))
+  }
+}
+
+pub spec fn hours_given(outcome: Outcome, grain: Grain) -> Int {
+  outcome.shares.sum(share => grain.count(share.hours))
+}
+
+pub spec fn counted(outcomes: [Outcome], name: Text, grain: Grain) -> Int {
+  outcomes.sum(
+    outcome => outcome.shares.sum(it => if_named(it.toward, name, grain.count(it.hours)))
+  )
+}
+
+pub spec fn cap_used(outcomes: [Outcome], name: Text, grain: Grain) -> Int {
+  outcomes.sum(outcome => outcome.shares.sum(it => if_named(it.caps, name, grain.count(it.hours))))
+}
+
+pub spec fn if_named(names: [Text], name: Text, amount: Int) -> Int {
+  if names.has(name) { amount } else { 0 }
+}
+
+// Returns true if every amount in the tree, the log and the shares is a whole number of grains.
+pub spec fn measures(grain: Grain, tree: Tree, outcomes: [Outcome]) -> Bool {
+  measures_hours(grain)
+    and (every outcome in outcomes { measures_shares(grain, outcome) })
+    and every area in tree.areas {
+      grain.measures(area.required) and (area.prior_cap is not some(cap) or grain.measures(cap))
+    }
+}
+
+pub spec fn measures_shares(grain: Grain, outcome: Outcome) -> Bool {
+  every share in outcome.shares { grain.measures(share.hours) }
+}
