@@ -6,8 +6,10 @@
 //     Console.print("{audit.shortfall()} hours to go")
 pub module
 
+part promises
+
 import ./allocation { Part }
-import ./fraction { Grain, sum }
+import ./fraction { sum }
 import ./requirements { exact, in_grains, listed, measures_hours }
 import ./rules
 import ./tally
@@ -21,6 +23,7 @@ pub type TreeError = requirements.TreeError
 pub type Entry = work_log.Entry
 pub type LogError = work_log.LogError
 pub type Fraction = fraction.Fraction
+pub type Grain = fraction.Grain  // Only claims use this.
 
 pub data Audit {
   standings: List<Standing>,  // One for each requirement, in the order that they were written.
@@ -75,33 +78,6 @@ pub fn audit(tree: Tree, log: [Entry]) -> Audit fails LogError {
   }
 
   audit_resolved(tree, work_log.resolve(tree, log))
-}
-
-// No hour counts toward two of the requirements that the office marked as exclusive.
-pub proof fn exclusive_marks_are_kept(
-  written: [Requirement],
-  log: [Entry],
-  first: Requirement,
-  second: Requirement,
-) {
-  require Tree(written) succeeds, audit(Tree(written), log) succeeds
-  require listed(written).has(first), listed(written).has(second), first.name != second.name
-  require first.exclusive, second.exclusive
-  claim every outcome in audit(Tree(written), log).outcomes {
-    every share in outcome.shares {
-      not (share.toward.has(first.name) and share.toward.has(second.name))
-    }
-  }
-}
-
-// Two orders of a log are both refused, or get audits that are the same in every detail.
-pub proof fn order_changes_nothing(tree: Tree, log: [Entry], reordered: [Entry]) {
-  require is_permutation(log, reordered)
-  claim if audit(tree, log) fails { audit(tree, reordered) fails }
-  claim if audit(tree, log) returns _ { audit(tree, reordered) returns _ }
-  claim if audit(tree, log) succeeds { identical(audit(tree, log), audit(tree, reordered)) }
-
-  work_log.sorting_forgets_order(log, reordered)
 }
 
 fn audit_resolved(tree: Tree, log: [Resolved]) -> Audit {

@@ -87,3 +87,20 @@ internal proof fn Tree.owner_is_nearest(self, at: Int) {
 
   if @areas[at].parent is some(parent) { @owner_is_nearest(parent) }
 }
+
+// Everything beneath a requirement is listed straight after it.
+pub proof fn subareas_follow(requirements: [Requirement], at: Int) {
+  require 0 <= at < listed(requirements).size
+  claim at + listed(listed(requirements)[at].subareas).size < listed(requirements).size
+  claim every i, inner in listed(listed(requirements)[at].subareas) {
+    identical(listed(requirements)[at + 1 + i], inner)
+  }
+
+  if requirements.last() is some(last) {
+    earlier = requirements[..requirements.size - 1]
+    if at < listed(earlier).size { subareas_follow(earlier, at) }
+    if at > listed(earlier).size {
+      subareas_follow(last.subareas, at - listed(earlier).size - 1)
+    }
+  }
+}
