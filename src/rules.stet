@@ -4,6 +4,14 @@ import ./auditor { Audit, Entry, Outcome, Share }
 import ./fraction { Grain }
 import ./requirements { Tree, in_grains, measures_hours }
 
+// Returns true if the outcomes are a lawful way to allocate this log.
+pub spec fn is_allocation(tree: Tree, log: [Entry], outcomes: [Outcome], grain: Grain) -> Bool {
+  outcomes.size == log.size
+    and (every at, entry in log { outcomes[at].entry == entry })
+    and measures(grain, tree, outcomes)
+    and is_lawful(tree, outcomes, grain)
+}
+
 pub spec fn is_lawful(tree: Tree, outcomes: [Outcome], grain: Grain) -> Bool {
   (every outcome in outcomes { is_lawful_outcome(tree, outcome, grain) })
     and every area in tree.areas {
@@ -77,6 +85,11 @@ pub spec fn adds_up(tree: Tree, audit: Audit, grain: Grain) -> Bool {
   }
 }
 
+// The required hours that the outcomes leave unfilled.
+pub spec fn shortfall(tree: Tree, outcomes: [Outcome], grain: Grain) -> Int {
+  tree.areas.sum(area => max(grain.count(area.required) - counted(outcomes, area.name, grain), 0))
+}
+
 pub spec fn hours_given(outcome: Outcome, grain: Grain) -> Int {
   outcome.shares.sum(share => grain.count(share.hours))
 }
@@ -98,10 +111,14 @@ pub spec fn if_named(names: [Text], name: Text, amount: Int) -> Int {
 // Returns true if every amount in the tree, the log and the shares is a whole number of grains.
 pub spec fn measures(grain: Grain, tree: Tree, outcomes: [Outcome]) -> Bool {
   measures_hours(grain)
-    and (every outcome in outcomes { measures_shares(grain, outcome) })
-    and every area in tree.areas {
-      grain.measures(area.required) and (area.prior_cap is not some(cap) or grain.measures(cap))
-    }
+    and measures_tree(grain, tree)
+    and every outcome in outcomes { measures_shares(grain, outcome) }
+}
+
+pub spec fn measures_tree(grain: Grain, tree: Tree) -> Bool {
+  every area in tree.areas {
+    grain.measures(area.required) and (area.prior_cap is not some(cap) or grain.measures(cap))
+  }
 }
 
 pub spec fn measures_shares(grain: Grain, outcome: Outcome) -> Bool {

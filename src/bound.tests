@@ -1,0 +1,42 @@
+import ./requirements { Requirement }
+
+fn tree() -> Tree {
+  wiring = Requirement { name: "wiring", hours: 8, prior_cap: 3 }
+  Tree([
+    Requirement { name: "electrical", hours: 0, exclusive: true, prior_cap: 5, subareas: [wiring] },
+    Requirement { name: "plumbing", hours: 8, exclusive: true },
+    Requirement { name: "safety", hours: 0 },
+  ])
+}
+
+fn entry(signed: Bool = true, prior: Bool = false) -> Entry {
+  Entry { id: "1", hours: 10, areas: ["wiring", "plumbing"], signed, prior }
+}
+
+fn prices(rewards: [Int], charges: [Int], denominator: Int = 1) -> List<Price> {
+  List.filled_by(4, at => Price {
+    reward: Fraction(rewards[at], denominator),
+    charge: Fraction(charges[at], denominator),
+  })
+}
+
+// Of the 16 hours that are required, the entry can fill 10, or none if it's unsigned.
+test "no prices give a bound above the least shortfall" (
+  rewards: [i8; 4],
+  charges: [i8; 4],
+  signed: Bool,
+  prior: Bool,
+) {
+  halves = prices(rewards.map(n => Int(n)), charges.map(n => Int(n)), 2)
+  bound = least_shortfall(tree(), [entry(signed, prior)], halves)
+  expect not bound.exceeds(Fraction(if signed { 6 } else { 16 }))
+}
+
+test "the right prices give the least shortfall itself" {
+  expect least_shortfall(tree(), [entry()], prices([0, 1, 1, 0], [0, 0, 0, 0])) == Fraction(6)
+}
+
+test "a charge shows what a cap turns away" {
+  log = [Entry { ..entry(prior: true), areas: ["wiring"] }]
+  expect least_shortfall(tree(), log, prices([0, 1, 1, 0], [0, 1, 0, 0])) == Fraction(13)
+}
