@@ -1,4 +1,5 @@
 // Decides where each entry's hours go.
+import ./bound { Price }
 import ./fraction { Fraction }
 import ./requirements { Tree, exact }
 import ./simplex { Portion }
@@ -11,7 +12,7 @@ pub data Part { hours: Fraction, toward: List<Size>, caps: List<Size> }
 
 pub data Allocation {
   parts: List<List<Part>>,  // Those of each entry.
-  prices: List<Fraction>,   // The solver's evidence that no allocation is better.
+  prices: List<Price>,      // The solver's evidence that no allocation is better.
 }
 
 pub fn allocate(tree: Tree, log: [Resolved]) -> Allocation {
@@ -28,7 +29,7 @@ pub fn allocate(tree: Tree, log: [Resolved]) -> Allocation {
     hand_out(solution.portions[at], pool.entries, layout, log, edit parts)
   }
 
-  Allocation { parts, prices: solution.prices }
+  Allocation { parts, prices: layout.area_prices(solution.prices) }
 }
 
 // Signed entries that the rules can't tell apart, which the solver takes as one supply.

@@ -9,6 +9,7 @@ pub module
 part promises
 
 import ./allocation { Part }
+import ./bound
 import ./fraction { sum }
 import ./requirements { exact, in_grains, listed, measures_hours }
 import ./rules
@@ -72,6 +73,9 @@ pub fn audit(tree: Tree, log: [Entry]) -> Audit fails LogError {
     }
   }
 
+  // No lawful allocation of the same entries fills more.
+  claim if succeeds { rules.is_best(tree, result.outcomes) }
+
   // No entry is lost, repeated or changed.
   claim if succeeds {
     is_permutation(result.outcomes.map(outcome => outcome.entry), log)
@@ -82,6 +86,7 @@ pub fn audit(tree: Tree, log: [Entry]) -> Audit fails LogError {
 
 fn audit_resolved(tree: Tree, log: [Resolved]) -> Audit {
   claim verify.is_lawful(tree, result)
+  claim rules.is_best(tree, result.outcomes)
   claim every grain: Grain {
     if rules.measures(grain, tree, result.outcomes) {
       rules.is_lawful(tree, result.outcomes, grain) and rules.adds_up(tree, result, grain)
@@ -94,8 +99,15 @@ fn audit_resolved(tree: Tree, log: [Resolved]) -> Audit {
   found = tally.add_up(tree, outcomes(tree, log, allocated.parts))
 
   if not verify.is_lawful(tree, found) { panic("the allocation breaks a rule") }
-  if found.shortfall() != verify.shortfall_bound(tree, log, allocated.prices) {
+  if found.shortfall() != bound.least_shortfall(tree, log.map(it => it.entry), allocated.prices) {
     panic("the allocation isn't shown to be the best")
+  }
+
+  prove every grain: Grain {
+    if rules.measures(grain, tree, found.outcomes) {
+      found.is_measured_by(grain)
+        and grain.gives(found.shortfall(), rules.shortfall(tree, found.outcomes, grain))
+    }
   }
 
   found

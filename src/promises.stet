@@ -132,6 +132,45 @@ pub proof fn verdict_is_earned(written: [Requirement], log: [Entry], grain: Grai
   prove found.is_measured_by(grain)
 }
 
+// If any lawful allocation of their entries would qualify a trainee, the audit does.
+pub proof fn nobody_is_held_back(
+  written: [Requirement],
+  log: [Entry],
+  other: List<Outcome>,
+  grain: Grain,
+) {
+  require Tree(written) succeeds, audit(Tree(written), log) succeeds
+  require rules.measures(grain, Tree(written), audit(Tree(written), log).outcomes)
+  require rules.is_allocation(
+    Tree(written),
+    audit(Tree(written), log).outcomes.map(it => it.entry),
+    other,
+    grain,
+  )
+  claim if meets_all(written, other, grain) { audit(Tree(written), log).qualifies() }
+
+  verdict_is_earned(written, log, grain)
+  no_shortfall_meets_all(written, Tree(written), other, grain)
+  no_shortfall_meets_all(written, Tree(written), audit(Tree(written), log).outcomes, grain)
+}
+
+proof fn no_shortfall_meets_all(
+  written: [Requirement],
+  tree: Tree,
+  outcomes: [Outcome],
+  grain: Grain,
+) {
+  require requirements.is_as_written(tree.areas, 0, listed(written)), measures_hours(grain)
+  claim meets_all(written, outcomes, grain) == (rules.shortfall(tree, outcomes, grain) <= 0)
+
+  prove every at, it in listed(written) {
+    tree.areas[at].name == it.name
+      and grain.count(tree.areas[at].required) == in_grains(it.hours, grain)
+  } by {
+    requirements.hours_in_grains(tree.areas[at].required, it.hours, grain)
+  }
+}
+
 spec fn meets_all(written: [Requirement], outcomes: [Outcome], grain: Grain) -> Bool {
   every it in listed(written) {
     rules.counted(outcomes, it.name, grain) >= in_grains(it.hours, grain)

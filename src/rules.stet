@@ -4,6 +4,18 @@ import ./auditor { Audit, Entry, Outcome, Share }
 import ./fraction { Grain }
 import ./requirements { Tree, in_grains, measures_hours }
 
+// Returns true if no lawful allocation of the same entries leaves less of a shortfall.
+pub spec fn is_best(tree: Tree, outcomes: [Outcome]) -> Bool {
+  every grain: Grain {
+    every other: List<Outcome> {
+      if measures(grain, tree, outcomes)
+          and is_allocation(tree, outcomes.map(it => it.entry), other, grain) {
+        shortfall(tree, outcomes, grain) <= shortfall(tree, other, grain)
+      }
+    }
+  }
+}
+
 // Returns true if the outcomes are a lawful way to allocate this log.
 pub spec fn is_allocation(tree: Tree, log: [Entry], outcomes: [Outcome], grain: Grain) -> Bool {
   outcomes.size == log.size

@@ -3,6 +3,7 @@
 // An hour is credited through some of the areas that its entry names. It counts toward those and
 // the areas above them, as far as exclusivity allows. If it's prior credit, it also uses up the cap
 // of each of those areas and each above them, but only once, however many subareas it fills.
+import ./bound { Price }
 import ./fraction { Fraction, zero }
 import ./requirements { Tree }
 import ./simplex { Row }
@@ -33,6 +34,14 @@ pub fn Layout.effect(self, use: [Size]) -> Effect {
       .sorted()
       .map(row => @cap_rows.key_at(row - first_cap)),
   }
+}
+
+// Returns each area's price, given those of the rows.
+pub fn Layout.area_prices(self, prices: [Fraction]) -> List<Price> {
+  List.filled_by(@rows.size - @cap_rows.size, at => Price {
+    reward: prices[at],
+    charge: if @cap_rows.get(at) is some(row) { prices[row].neg() } else { zero() },
+  })
 }
 
 // The part of the tree that an entry's hours can reach.

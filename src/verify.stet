@@ -1,11 +1,9 @@
 // Checks a finished audit without trusting the solver. Every audit passes through here.
 import ./auditor { Audit, Outcome, Share }
-import ./fraction { Fraction, Grain, one, total, zero }
-import ./requirements { Tree, exact, measures_hours }
+import ./fraction { Grain }
+import ./requirements { Tree, measures_hours }
 import ./rules
-import ./simplex
-import ./uses { Layout, Reach }
-import ./work_log { Entry, Resolved }
+import ./work_log { Entry }
 
 pub fn is_lawful(tree: Tree, audit: Audit) -> Bool {
   claim every grain: Grain {
@@ -71,30 +69,4 @@ fn uses_every_cap(tree: Tree, share: Share, named: Size) -> Bool {
 
   tree.with_ancestors([named])
     .all(at => tree.areas[at].prior_cap is none or share.caps.has(tree.areas[at].name))
-}
-
-// Returns a shortfall that no lawful allocation can get below, whatever prices it's given. So an
-// allocation that has just this shortfall is the best.
-//
-// With a demand's price from 0 to 1, the shortfall is at least the price of all the demands, less
-// the price of the hours that count toward them. Those hours can't be worth more than every signed
-// hour at its best use, paying for the caps that it uses, plus a refund of all of every cap.
-pub fn shortfall_bound(tree: Tree, log: [Resolved], proposed_prices: [Fraction]) -> Fraction {
-  layout = Layout(tree)
-  var prices = List<Fraction>(), bound = zero()
-  for at, row in layout.rows {
-    (amount, price) = match row {
-      :demand(amount) => (amount, proposed_prices[at].max(zero()).min(one()))
-      :limit(amount) => (amount, proposed_prices[at].min(zero()))
-    }
-
-    prices.push(price)
-    bound = bound.add(amount.mul(price))
-  }
-
-  bound.sub(total(log, it => {
-    if not it.entry.signed { return zero() }
-    best = Reach(tree, layout, it.named, it.entry.prior).best_use(tree, prices)
-    exact(it.entry.hours).mul(simplex.worth(best, prices))
-  }))
 }

@@ -1,4 +1,4 @@
-import ./auditor { Requirement, Standing }
+import ./auditor { Fraction, Requirement, Standing }
 
 fn tree() -> Tree {
   wiring = Requirement { name: "wiring", hours: 8, prior_cap: 3 }
@@ -53,20 +53,4 @@ test "a cap can be reached but not passed" {
   }
 
   expect is_lawful(tree(), Audit { standings: [standing], outcomes: [] }) == (used == 3)
-}
-
-// Of the 16 hours that are required, the entry can fill 10, or none if it's unsigned.
-test "no prices give a bound above the least shortfall" (
-  halves: [i8; 6],
-  signed: Bool,
-  prior: Bool,
-) {
-  log = work_log.resolve(tree(), [entry(signed, prior)])
-  bound = shortfall_bound(tree(), log, halves.map(n => Fraction(n, 2)))
-  expect not bound.exceeds(Fraction(if signed { 6 } else { 16 }))
-}
-
-test "the right prices give the least shortfall itself" {
-  log = work_log.resolve(tree(), [entry()])
-  expect shortfall_bound(tree(), log, [0, 1, 1, 0, 0, 0].map(n => Fraction(n))) == Fraction(6)
 }
