@@ -99,7 +99,7 @@ fn audit_resolved(tree: Tree, log: [Resolved]) -> Audit {
   found = tally.add_up(tree, outcomes(tree, log, allocated.parts))
 
   if not verify.is_lawful(tree, found) { panic("the allocation breaks a rule") }
-  if found.shortfall() != bound.least_shortfall(tree, log.map(it => it.entry), allocated.prices) {
+  if found.shortfall() != bound.least_shortfall(tree, log, allocated.prices) {
     panic("the allocation isn't shown to be the best")
   }
 

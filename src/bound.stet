@@ -10,16 +10,18 @@ import ./fraction { Fraction, Grain, one, zero }
 import ./requirements { Tree, exact, in_grains }
 import ./route { Route, Stop }
 import ./rules
+import ./work_log { Resolved }
 
 // What an hour earns for counting toward one area, and pays for using its cap.
 pub data Price { reward: Fraction, charge: Fraction }
 
 // Returns a shortfall that no lawful allocation can get below, whatever prices it's given for the
 // areas. So an allocation that has just this shortfall is the best.
-pub fn least_shortfall(tree: Tree, log: [Entry], proposed: [Price]) -> Fraction {
+pub fn least_shortfall(tree: Tree, log: [Resolved], proposed: [Price]) -> Fraction {
   claim every grain: Grain {
     every outcomes: List<Outcome> {
-      if rules.is_allocation(tree, log, outcomes, grain) and grain.measures(result) {
+      if rules.is_allocation(tree, log.map(it => it.entry), outcomes, grain)
+          and grain.measures(result) {
         grain.count(result) <= rules.shortfall(tree, outcomes, grain)
       }
     }
@@ -32,7 +34,8 @@ pub fn least_shortfall(tree: Tree, log: [Entry], proposed: [Price]) -> Fraction 
   bound = price_of_tree(tree, prices).sub(most_earned(tree, log, prices))
   prove every grain: Grain {
     every outcomes: List<Outcome> {
-      if rules.is_allocation(tree, log, outcomes, grain) and grain.measures(bound) {
+      if rules.is_allocation(tree, log.map(it => it.entry), outcomes, grain)
+          and grain.measures(bound) {
         grain.count(bound) <= rules.shortfall(tree, outcomes, grain)
       }
     }
@@ -99,11 +102,12 @@ fn price_of_tree(tree: Tree, prices: [Price]) -> Fraction {
   sum
 }
 
-fn most_earned(tree: Tree, log: [Entry], prices: [Price]) -> Fraction {
+fn most_earned(tree: Tree, log: [Resolved], prices: [Price]) -> Fraction {
   claim every grain: Grain {
     every coin: Grain {
       every outcomes: List<Outcome> {
-        if rules.is_allocation(tree, log, outcomes, grain) and are_valid(tree, prices, coin) {
+        if rules.is_allocation(tree, log.map(it => it.entry), outcomes, grain)
+            and are_valid(tree, prices, coin) {
           grain.times(coin).measures(result)
             and earned(tree, outcomes, prices, grain, coin) <= grain.times(coin).count(result)
         }
@@ -112,11 +116,12 @@ fn most_earned(tree: Tree, log: [Entry], prices: [Price]) -> Fraction {
   }
 
   var sum = zero()
-  for at, entry in log {
+  for at, resolved in log {
     invariant every grain: Grain {
       every coin: Grain {
         every outcomes: List<Outcome> {
-          if rules.is_allocation(tree, log, outcomes, grain) and are_valid(tree, prices, coin) {
+          if rules.is_allocation(tree, log.map(it => it.entry), outcomes, grain)
+              and are_valid(tree, prices, coin) {
             grain.times(coin).measures(sum)
               and earned(tree, outcomes[..at], prices, grain, coin) <= grain.times(coin).count(sum)
           }
@@ -124,7 +129,7 @@ fn most_earned(tree: Tree, log: [Entry], prices: [Price]) -> Fraction {
       }
     }
 
-    sum = sum.add(most_earned_by(tree, entry, prices))
+    sum = sum.add(most_earned_by(tree, resolved.entry, prices))
   }
 
   sum

@@ -28,15 +28,16 @@ test "no prices give a bound above the least shortfall" (
   prior: Bool,
 ) {
   halves = prices(rewards.map(n => Int(n)), charges.map(n => Int(n)), 2)
-  bound = least_shortfall(tree(), [entry(signed, prior)], halves)
+  bound = least_shortfall(tree(), work_log.resolve(tree(), [entry(signed, prior)]), halves)
   expect not bound.exceeds(Fraction(if signed { 6 } else { 16 }))
 }
 
 test "the right prices give the least shortfall itself" {
-  expect least_shortfall(tree(), [entry()], prices([0, 1, 1, 0], [0, 0, 0, 0])) == Fraction(6)
+  log = work_log.resolve(tree(), [entry()])
+  expect least_shortfall(tree(), log, prices([0, 1, 1, 0], [0, 0, 0, 0])) == Fraction(6)
 }
 
 test "a charge shows what a cap turns away" {
-  log = [Entry { ..entry(prior: true), areas: ["wiring"] }]
+  log = work_log.resolve(tree(), [Entry { ..entry(prior: true), areas: ["wiring"] }])
   expect least_shortfall(tree(), log, prices([0, 1, 1, 0], [0, 1, 0, 0])) == Fraction(13)
 }

@@ -94,16 +94,25 @@ fn best_within(stops: [Stop], from: Size, to: Size) -> Fraction {
 
     prove every j in next..stops.size { stop.end <= stops[j].at }
     beneath = best_within(stops, top + 1, next)
-    spec found_beneath = beneath
-    through = stop.gain.add(if stop.is_named { beneath.max(zero()) } else { beneath })
+    through = if stop.is_named and not beneath.is_positive() {
+      stop.gain
+    } else {
+      stop.gain.add(beneath)
+    }
+
     prove every grain: Grain {
       every route: Route { is_bound(through, stops, top, next, route, grain) }
     } by {
-      subtree_is_bounded(stops, top, next, found_beneath, through, route, grain)
+      subtree_is_bounded(stops, top, next, beneath, through, route, grain)
     }
 
     spec (before, added) = (best, through)
-    best = if top == from { through } else { best.max(through).max(best.add(through)) }
+    if best.is_positive() and through.is_positive() {
+      best = best.add(through)
+    } else if top == from or through.exceeds(best) {
+      best = through
+    }
+
     prove every grain: Grain {
       every route: Route { is_bound(best, stops, from, next, route, grain) }
     } by {
