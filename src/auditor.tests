@@ -108,3 +108,29 @@ test "empty input and the largest hours" {
   result = audit(Tree([exclusive("a", most), exclusive("b", most)]), log)
   expect "{result.filled()}" == "18446744073709.551614"
 }
+
+data DrawnArea { hours: Hours, exclusive: Bool, prior_cap: Hours? }
+data DrawnEntry { hours: Hours, names: [Bool; 4], prior: Bool }
+
+// An audit checks itself, so what could go wrong at these sizes is a panic.
+test "hours of any size are audited" (areas: [DrawnArea; 4], drawn: List<DrawnEntry>) {
+  written = List.filled_by(4, at => Requirement {
+    name: "{at}",
+    hours: areas[at].hours,
+    exclusive: areas[at].exclusive,
+    prior_cap: areas[at].prior_cap,
+  })
+
+  tree = Tree([Requirement { ..written[0], subareas: [written[1], written[2]] }, written[3]])
+  log = List.filled_by(drawn.size, id => Entry {
+    id: "{id}",
+    hours: drawn[id].hours,
+    areas: [0, 1, 2, 3].filter(at => drawn[id].names[at]).map(at => "{at}"),
+    signed: true,
+    prior: drawn[id].prior,
+  })
+
+  result = audit(tree, log)
+  expect result.filled().add(result.shortfall()) == fraction.total(areas, it => exact(it.hours))
+  expect result.qualifies() == result.standings.all(it => not it.required.exceeds(it.counted))
+}

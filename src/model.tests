@@ -1,25 +1,30 @@
-// Compares the library with a slow model, which tries every way of using each whole hour. The model
-// is written from SPEC.md and NOTES.md, and uses none of the library's rules.
+// Compares the library with a slow model, which lists every way of using an hour. It then tries
+// them all on each whole hour, or divides the hours among them as finely as it takes. The model is
+// written from SPEC.md and NOTES.md, and uses none of the library's rules.
 import random
-import ./auditor { Audit, Entry, Hours, Requirement, Share, Tree, audit }
+import ./auditor { Audit, Entry, Hours, Outcome, Requirement, Share, Tree, audit }
 import ./fraction { Fraction, total, zero }
 import ./report
+import ./tableau { Limit }
+import ./verify
 
 const area_count = 6
 
 // An area's name is its index, and its parent comes before it.
 data ModelArea { parent: Int?, required: Int, cap: Int?, is_exclusive: Bool }
 data ModelEntry { hours: Int, named: List<Int>, signed: Bool, prior: Bool }
-data World { areas: List<ModelArea>, log: List<ModelEntry> }
+
+// Its amounts are counted in steps, which are whole hours if `steps_per_hour` is 1.
+data World { areas: List<ModelArea>, log: List<ModelEntry>, steps_per_hour: Int }
 
 // Hours are scarce and the caps are tight, so that the choices matter.
-fn World.new(seed: Int) -> World {
+fn World.new(seed: Int, steps_per_hour: Int = 1) -> World {
   var rng = random.new(seed), areas = List<ModelArea>(), log = List<ModelEntry>()
   for at in 0..area_count {
     areas.push(ModelArea {
       parent: if at > 0 and rng.below(3) > 0 { rng.below(at) } else { none },
-      required: rng.below(4),
-      cap: if rng.below(2) == 0 { rng.below(3) } else { none },
+      required: rng.below(4 * steps_per_hour),
+      cap: if rng.below(2) == 0 { rng.below(3 * steps_per_hour) } else { none },
       is_exclusive: rng.below(2) == 0,
     })
   }
@@ -28,26 +33,28 @@ fn World.new(seed: Int) -> World {
     var named = List<Int>()
     for _ in 0..rng.below(4) + 1 { named.push(rng.below(area_count)) }
     log.push(ModelEntry {
-      hours: rng.below(3),
+      hours: rng.below(3 * steps_per_hour),
       named,
       signed: rng.below(8) > 0,
       prior: rng.below(2) == 0,
     })
   }
 
-  World { areas, log }
+  World { areas, log, steps_per_hour }
 }
 
-fn hours(count: Int) -> Hours { Hours.units(count * 1_000_000) }
+fn World.hours(self, steps: Int) -> Hours { Hours.units(steps * 1_000_000 / @steps_per_hour) }
+
+fn World.amount(self, steps: Int) -> Fraction { Fraction(steps, @steps_per_hour) }
 
 fn all_areas() -> List<Int> { List.filled_by(area_count, at => at) }
 
 fn World.requirements(self, parent: Int?) -> List<Requirement> {
   all_areas().filter(at => @areas[at].parent == parent).map(at => Requirement {
     name: "{at}",
-    hours: hours(@areas[at].required),
+    hours: @hours(@areas[at].required),
     exclusive: @areas[at].is_exclusive,
-    prior_cap: @areas[at].cap.map(cap => hours(cap)),
+    prior_cap: @areas[at].cap.map(cap => @hours(cap)),
     subareas: @requirements(at),
   })
 }
@@ -55,7 +62,7 @@ fn World.requirements(self, parent: Int?) -> List<Requirement> {
 fn World.entries(self) -> List<Entry> {
   List.filled_by(@log.size, at => Entry {
     id: "{at}",
-    hours: hours(@log[at].hours),
+    hours: @hours(@log[at].hours),
     areas: @log[at].named.map(area => "{area}"),
     signed: @log[at].signed,
     prior: @log[at].prior,
@@ -123,12 +130,49 @@ fn World.least_shortfall_in_whole_hours(self) -> Int {
   reachable.map(progress => progress.needed.sum()).min() else panic("the start is reachable")
 }
 
+// One entry's hours that are used in one way.
+data Use { entry: Int, toward: List<Int>, caps: List<Int> }
+
+fn one_if(is_true: Bool) -> Int {
+  if is_true { 1 } else { 0 }
+}
+
+// The variables are the hours that each area has filled, and then the hours of each use.
+fn World.most_filled(self) -> Fraction {
+  var uses = List<Use>(), limits = List<Limit>()
+  for entry, it in @log {
+    for (toward, caps) in @ways(it) { uses.push(Use { entry, toward, caps }) }
+  }
+
+  no_area = all_areas().map(_ => 0)
+  for at, it in @log {
+    factors = no_area + uses.map(use => one_if(use.entry == at))
+    limits.push(Limit { factors, most: @amount(it.hours) })
+  }
+
+  for at, area in @areas {
+    filled = all_areas().map(other => one_if(other == at))
+    limits.push(Limit { factors: filled + uses.map(_ => 0), most: @amount(area.required) })
+    limits.push(Limit {
+      factors: filled + uses.map(use => -one_if(use.toward.has(at))),
+      most: zero(),
+    })
+
+    if area.cap is some(cap) {
+      factors = no_area + uses.map(use => one_if(use.caps.has(at)))
+      limits.push(Limit { factors, most: @amount(cap) })
+    }
+  }
+
+  tableau.maximum(all_areas().map(_ => 1) + uses.map(_ => 0), limits)
+}
+
 fn indexes(names: [Text]) -> List<Int> { all_areas().filter(at => names.has("{at}")) }
 
 fn World.expect_lawful(self, result: Audit) {
   expect result.outcomes.map(outcome => outcome.entry) == @entries()
   for at, outcome in result.outcomes {
-    expect not total(outcome.shares, it => it.hours).exceeds(Fraction(@log[at].hours))
+    expect not total(outcome.shares, it => it.hours).exceeds(@amount(@log[at].hours))
     ways = @ways(@log[at])
     for share in outcome.shares {
       expect share.hours.is_positive() and not share.toward.is_empty()
@@ -141,10 +185,10 @@ fn World.expect_lawful(self, result: Audit) {
   expect result.standings.size == area_count
   for at, area in @areas {
     standing = result.standings.first_where(it => it.name == "{at}") else panic("it has a standing")
-    expect standing.required == Fraction(area.required)
+    expect standing.required == @amount(area.required)
     expect standing.counted == total(shares.filter(it => it.toward.has("{at}")), it => it.hours)
     expect standing.cap_used == total(shares.filter(it => it.caps.has("{at}")), it => it.hours)
-    expect not standing.cap_used.exceeds(Fraction(area.cap else 0))
+    expect not standing.cap_used.exceeds(@amount(area.cap else 0))
   }
 }
 
@@ -163,6 +207,48 @@ test "an allocation is lawful, and no way of using whole hours fills more" (seed
 
 test "the same holds in a fixed run of worlds" {
   for seed in 0..1000 { World(seed).expect_best() }
+}
+
+test "an allocation fills exactly the most that divided hours can" (seed: Int) {
+  world = World(seed, steps_per_hour: each(1, 4, 1_000_000))
+  result = world.audit()
+  world.expect_lawful(result)
+  expect result.filled() == world.most_filled()
+}
+
+// A search of 30,000 worlds found only these, so generated ones would seldom include any.
+test "the same holds in worlds where whole hours can't fill the most" {
+  for seed in [12871, 15942, 21590] {
+    world = World(seed)
+    result = world.audit()
+    world.expect_lawful(result)
+    expect result.filled() == world.most_filled()
+    expect Fraction(world.least_shortfall_in_whole_hours()).exceeds(result.shortfall())
+  }
+}
+
+// The check is proved to accept only what rules.stet allows. So this also shows that those rules
+// leave out none of the model's ways, and that "no lawful allocation fills more" covers them all.
+test "the check accepts just the ways of using an hour that the model does" (seed: Int) {
+  world = World(seed)
+  tree = Tree(world.requirements(none))
+  entry = Entry { ..world.entries()[0], hours: 1 }
+  ways = world.ways(world.log[0]).keys()
+  capped = all_areas().filter(at => entry.prior and world.areas[at].cap is not none)
+  for toward in subsets(all_areas()) {
+    if toward.is_empty() { continue }
+    for caps in subsets(capped) {
+      share = Share {
+        hours: Fraction(1),
+        toward: toward.map(at => "{at}"),
+        caps: caps.map(at => "{at}"),
+      }
+
+      proposed = Audit { standings: [], outcomes: [Outcome { entry, shares: [share] }] }
+      expect verify.is_lawful(tree, proposed)
+        == ways.any(way => way.0 == toward and way.1.all(at => caps.has(at)))
+    }
+  }
 }
 
 test "the order of the log changes nothing" (seed: Int) {
