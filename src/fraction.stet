@@ -97,15 +97,7 @@ pub fn sum(amounts: [Fraction]) -> Fraction {
   }
 
   var so_far = zero()
-  for at, amount in amounts {
-    invariant every grain: Grain {
-      if every done in amounts[..at] { grain.measures(done) } {
-        grain.gives(so_far, amounts[..at].sum(done => grain.count(done)))
-      }
-    }
-
-    so_far = so_far.add(amount)
-  }
+  for amount in amounts { so_far = so_far.add(amount) }
 
   so_far
 }

@@ -151,7 +151,6 @@ pub proof fn nobody_is_held_back(
 
   verdict_is_earned(written, log, grain)
   no_shortfall_meets_all(written, Tree(written), other, grain)
-  no_shortfall_meets_all(written, Tree(written), audit(Tree(written), log).outcomes, grain)
 }
 
 proof fn no_shortfall_meets_all(
@@ -166,8 +165,6 @@ proof fn no_shortfall_meets_all(
   prove every at, it in listed(written) {
     tree.areas[at].name == it.name
       and grain.count(tree.areas[at].required) == in_grains(it.hours, grain)
-  } by {
-    requirements.hours_in_grains(tree.areas[at].required, it.hours, grain)
   }
 }
 
@@ -194,10 +191,4 @@ pub proof fn there_is_a_grain(tree: Tree, outcomes: [Outcome]) {
   prove every outcome in outcomes {
     every share in outcome.shares { shares.has(share.hours) }
   }
-
-  prove every area in tree.areas {
-    required.has(area.required) and (area.prior_cap is not some(cap) or caps.has(cap))
-  }
-
-  prove rules.measures(grain, tree, outcomes)
 }

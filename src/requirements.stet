@@ -219,7 +219,6 @@ internal fn Tree.with_ancestors(self, areas: [Size]) -> List<Size> {
     spec before = found
     var next: Size? = area
     while next is some(at) {
-      invariant every it in found { it < @areas.size }
       invariant if next is some(it) { it == area or @covers(it, area) }
       invariant every it in 0..@areas.size {
         found.has(it)

@@ -75,7 +75,6 @@ fn best_within(stops: [Stop], from: Size, to: Size) -> Fraction {
 
   var best = zero(), top = from
   while top < to {
-    invariant from <= top <= to
     invariant every grain: Grain {
       if measures(grain, stops) { grain.measures(best) }
     }
@@ -92,7 +91,6 @@ fn best_within(stops: [Stop], from: Size, to: Size) -> Fraction {
       next += 1
     }
 
-    prove every j in next..stops.size { stop.end <= stops[j].at }
     beneath = best_within(stops, top + 1, next)
     through = if stop.is_named and not beneath.is_positive() {
       stop.gain

@@ -78,19 +78,5 @@ fn add_hours(edit totals: List<Fraction>, areas: [Size], hours: Fraction) {
     }
   }
 
-  for done, area in areas {
-    invariant totals.size == (old totals).size
-    invariant every grain: Grain {
-      every at, before in old totals {
-        if grain.measures(before) and grain.measures(hours) {
-          grain.gives(
-            totals[at],
-            grain.count(before) + if areas[..done].has(at) { grain.count(hours) } else { 0 },
-          )
-        }
-      }
-    }
-
-    totals[area] = totals[area].add(hours)
-  }
+  for area in areas { totals[area] = totals[area].add(hours) }
 }

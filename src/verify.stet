@@ -49,7 +49,6 @@ fn is_within_reach(tree: Tree, entry: Entry, share: Share) -> Bool {
     tree.find_all(entry.areas).filter(at => not entry.prior or uses_every_cap(tree, share, at))
   reached = tree.with_ancestors(through)
   innermost_owner = toward.filter_map(at => tree.areas[at].owner).max()
-  prove every at in through { rules.is_way_in(tree, entry, share, at) }
   prove every a in toward {
     every b in toward {
       if tree.is_open(a, innermost_owner) and tree.is_open(b, innermost_owner) {

@@ -58,7 +58,6 @@ fn sort_by_id(log: [Entry]) -> List<Entry> {
   }
 
   entries = log.sorted_by(entry => entry.id[..])
-  proof permutation_distinct(entries, log, entry => entry.id)
   for at, entry in entries {
     invariant every i in 0..at { not entries[i].id.is_blank() }
     invariant every i in 0..at {
@@ -79,7 +78,6 @@ pub proof fn sorting_forgets_order(log: [Entry], reordered: [Entry]) {
   claim (sort_by_id(log) succeeds) == (sort_by_id(reordered) succeeds)
   claim if sort_by_id(log) succeeds { identical(sort_by_id(log), sort_by_id(reordered)) }
 
-  permutation_distinct(log, reordered, entry => entry.id)
   if sort_by_id(log) succeeds {
     permutation_sorted(sort_by_id(reordered), sort_by_id(log), (a, b) => a.id < b.id)
   }

@@ -177,18 +177,6 @@ proof fn shares_add_up_by_area(
     == range_list(0, tree.areas.size).sum(at => earned_by_at(tree, shares, prices, at, grain, coin))
 
   all = range_list(0, tree.areas.size)
-  prove every share in shares {
-    grain.count(share.hours) * rate(tree, share, prices, coin)
-      == all.sum(at => grain.count(share.hours) * rate_at(tree, share, prices, at, coin))
-  } by {
-    unfold rate(tree, share, prices, coin)
-    sum_scaled(
-      all,
-      grain.count(share.hours),
-      at => rate_at(tree, share, prices, at, coin),
-      at => grain.count(share.hours) * rate_at(tree, share, prices, at, coin),
-    )
-  }
 
   sum_by_rows_or_columns(
     shares,
@@ -253,11 +241,6 @@ proof fn hours_earn_at_most(
     <= in_grains(outcome.entry.hours, grain) * most
 
   sum_scaled(outcome.shares, most, it => grain.count(it.hours), it => most * grain.count(it.hours))
-  sum_le(
-    outcome.shares,
-    it => grain.count(it.hours) * rate(tree, it, prices, coin),
-    it => most * grain.count(it.hours),
-  )
 }
 
 spec fn opens_all(tree: Tree, share: Share, chosen: Size?) -> Bool {
@@ -290,10 +273,7 @@ proof fn one_choice_opens_all(tree: Tree, entry: Entry, share: Share) {
       if share.toward.has(area.name) { tree.is_open(at, chosen) }
     } by {
       tree.owner_is_nearest(at)
-      prove not rules.clash(tree, at, part)
     }
-
-    prove is_reached(tree, entry, chosen) and opens_all(tree, share, chosen)
   }
 }
 
@@ -362,11 +342,6 @@ proof fn route_is_possible(
     if rules.is_way_in(tree, entry, share, at) {
       any stop in stops { stop.at == at and stop.is_named and taken.passes(stop) }
     }
-  } by {
-    prove tree.covers(at, at)
-      and is_reached(tree, entry, at)
-      and is_passed(tree, entry, share, at)
-      and reached.has(at)
   }
 }
 
@@ -392,12 +367,10 @@ proof fn route_gains_rate(
 
   taken = route_of(tree, entry, share)
   unfold rate(tree, share, prices, coin)
+
+  // The hour earns nothing off its route, and on it no more than each stop gains.
   prove every at in 0..tree.areas.size {
     if not is_passed(tree, entry, share, at) { rate_at(tree, share, prices, at, coin) <= 0 }
-  }
-
-  prove every at in 0..tree.areas.size {
-    if not reached.has(at) { not is_passed(tree, entry, share, at) }
   }
 
   prove every stop in stops {
@@ -406,7 +379,6 @@ proof fn route_gains_rate(
   }
 
   sum_of_selection(reached, tree.areas.size, at => rate_at(tree, share, prices, at, coin))
-  prove reached.sum(at => rate_at(tree, share, prices, at, coin)) <= taken.gain(stops, coin)
 }
 
 // Leaving out terms that aren't positive can only raise a sum.

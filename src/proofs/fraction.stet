@@ -16,11 +16,7 @@ pub spec fn common_grain(amounts: [Fraction]) -> Grain {
 
 spec fn Fraction.own_grain(self) -> Grain { Grain { per_unit: @denominator() } }
 
-proof fn own_grain_measures(amount: Fraction) {
-  claim amount.own_grain().measures(amount)
-
-  count_from_ratio(amount.own_grain(), amount, amount.numerator())
-}
+proof fn own_grain_measures(amount: Fraction) { claim amount.own_grain().measures(amount) }
 
 pub proof fn finer_measures(first: Grain, second: Grain, amount: Fraction) {
   claim if first.measures(amount) {
@@ -63,8 +59,6 @@ proof fn negation_in_grains(grain: Grain, x: Fraction, negated: Fraction) {
   claim if grain.measures(x) and negated.is_ratio(-x.numerator(), x.denominator()) {
     grain.gives(negated, -grain.count(x))
   }
-
-  count_from_ratio(grain, negated, -grain.count(x))
 }
 
 proof fn sum_in_grains(grain: Grain, x: Fraction, y: Fraction, sum: Fraction) {
@@ -89,8 +83,6 @@ proof fn product_in_grains(
   }
 
   count_from_ratio(first, x, first.count(x))
-  count_from_ratio(second, y, second.count(y))
-  ratios_multiply(x, first.count(x), first.per_unit, y, second.count(y), second.per_unit)
   ratios_agree(
     product,
     x.numerator() * y.numerator(),
@@ -98,13 +90,6 @@ proof fn product_in_grains(
     first.count(x) * second.count(y),
     first.per_unit * second.per_unit,
   )
-  count_from_ratio(first.times(second), product, first.count(x) * second.count(y))
-}
-
-proof fn ratios_multiply(x: Fraction, a: Int, b: Int, y: Fraction, c: Int, d: Int) {
-  claim if x.is_ratio(a, b) and y.is_ratio(c, d) {
-    (x.numerator() * y.numerator()) * (b * d) == (a * c) * (x.denominator() * y.denominator())
-  }
 }
 
 proof fn ratios_agree(x: Fraction, a: Int, b: Int, c: Int, d: Int) {

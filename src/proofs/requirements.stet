@@ -49,10 +49,6 @@ spec fn are_new(written: [Requirement], areas: [Area]) -> Bool {
   }
 }
 
-proof fn listed_joins(first: [Requirement], second: [Requirement]) {
-  claim identical(listed(first + second), listed(first) + listed(second))
-}
-
 proof fn listed_splits(requirements: [Requirement], at: Int) {
   require 0 <= at < requirements.size
   claim identical(
@@ -62,8 +58,6 @@ proof fn listed_splits(requirements: [Requirement], at: Int) {
       + listed(requirements[at].subareas)
       + listed(requirements[at + 1..]),
   )
-
-  listed_joins(requirements[..at + 1], requirements[at + 1..])
 }
 
 pub proof fn hours_in_grains(amount: Fraction, hours: Hours, grain: Grain) {
