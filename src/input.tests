@@ -23,6 +23,9 @@ test "a mistake in the requirements is refused" {
     == `"[0]": line 1: priorcap isn't allowed here. Did you mean prior_cap?`
   expect requirements_error(`[{"name":"a","hours":1,"prior_cap":-1}]`)
     == `"[0].prior_cap": can't be negative`
+  expect requirements_error(`[{"name":" ","hours":1}]`) == "a requirement has no name"
+  expect requirements_error(`[{"name":"a","hours":1,"exclusive":true,"exclusive":false}]`)
+    == `"[0].exclusive": appears twice`
   expect requirements_error(`[{"name":"a"}]`) == `"[0].hours": is needed`
   expect requirements_error(`[{"name":"a","hours":1},{"name":"a","hours":1}]`)
     == `two requirements are named "a"`
@@ -45,4 +48,10 @@ test "a mistake in the log is refused" {
   expect row_error("1,8,a,b,yes,no")
     == "a row has a different number of cells than the header, on line 2"
   expect read_log("id,hours,areas,prior\n") fails csv.RecordError { column: "signed", .. }
+}
+
+test "each spelling of yes and no is read, for signed and for prior" {
+  (yes, no) = each(("yes", "no"), ("true", "false"), ("y", "n"), ("1", "0"))
+  log = read_log("id,hours,areas,signed,prior\n1,8,a,{yes},{no}\n2,8,a,{no},{yes}\n")
+  expect log.map(entry => (entry.signed, entry.prior)) == [(true, false), (false, true)]
 }
