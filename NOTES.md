@@ -21,6 +21,7 @@
 4. Unsigned hours never count.
 5. My prior credit in an area and everything beneath it, combined, is never over that area's cap.
 6. An entry never gives more hours than it has, and only to the areas it names and those above them.
+7. I qualify just when every requirement has all of its hours. Nothing is rounded in my favor.
 
 ## Other rules
 - Where allocations tie, the choice is fixed but has no meaning, and one new entry can move others'

@@ -79,7 +79,9 @@ as 7.25 or 7 1/3, and have `to_float()`.
 
 Caps that span subareas make this more than a flow through a network, so it's solved as a linear
 program, with no rounding. In src/, uses.stet finds the best use of one hour, simplex.stet balances
-those uses, allocation.stet hands the result out to the entries, and verify.stet checks it.
+those uses, and allocation.stet hands the result out to the entries. None of that is trusted.
+tally.stet adds up the shares, verify.stet checks them against the rules, and bound.stet shows from
+the solver's prices that no allocation fills more, using a search of its own in route.stet.
 
 A log of 2,000 entries takes about 0.1 s. With 200 requirements and 100,000 entries that name up to
 three areas each, it takes about 10 s. It's slower if there's no hour to spare (40 s for 50,000
@@ -87,16 +89,38 @@ entries), or if entries name dozens of areas each (up to two minutes for 2,000).
 
 ## What's proved, checked and tested
 
-**Proved:** Two orders of the same log get identical audits. An audit lists every entry exactly
-once, unchanged.
+The claims to read are on `audit` in src/auditor.stet, and in src/promises.stet. They use the rules
+as src/rules.stet states them, and start from the requirements and entries that the library is
+given.
 
-**Checked on every call,** which panics if the check fails:
-- Unsigned hours never count, and no hour counts toward two exclusive requirements. For these two,
-  it's proved that no audit that breaks them gets past the check.
-- No cap is exceeded, and an entry gives no more hours than it has, to no area that it can't reach.
-- No allocation fills more. The shortfall has to equal a lower bound from the solver's prices.
+**Proved:**
+- The tree has the names, hours, caps, exclusive marks and nesting that the office wrote.
+- Requirements are refused just if a name is blank or repeated. A log is refused just if an id is
+  blank or repeated, or an area is unknown.
+- Two orders of the same log are both refused, or get identical audits.
+- An audit lists every entry exactly once, unchanged.
+- Each requirement's counted hours and cap used are the exact sums of the shares, and the totals are
+  the exact sums of the standings. That includes the arithmetic on fractions, at any size.
+- A trainee qualifies just when their shares add up to all the hours of every requirement.
 
-**Only tested:** That the solver finishes and passes those checks, and the code that the checks rely
-on: building the tree, the arithmetic, adding up the standings and finding an hour's best use. The
-tests compare over a thousand small cases with a model that tries every use of each whole hour. Reading
-the files and printing the report are only tested too.
+**Checked on every call,** which panics if the check fails. It's proved that no audit that breaks
+one of these gets past the check:
+- Unsigned hours never count.
+- No hour counts toward two requirements that the office marked as exclusive, or toward parts of
+  two, except as NOTES.md allows for an ordinary area above an exclusive one.
+- The prior credit that counts toward an area or anything beneath it, combined, is within its cap.
+- An entry gives no more hours than it has, and only to the areas that it names and those above
+  them.
+- No allocation that keeps these rules fills more, however finely it divides the hours. So if any
+  would qualify the trainee, this one does.
+
+**Only tested:**
+- That the solver finishes and passes the check. The proofs say nothing of a call that panics or
+  never ends. The tests try hours of any size, and a log of 10,000 entries with no hour to spare.
+- That src/rules.stet says what SPEC.md and NOTES.md mean. A separate model lists every way to use
+  an hour in small cases. The check has to accept just those ways, and an audit has to fill exactly
+  what the model can with divided hours, and at least what it can with whole ones.
+- That a share uses no cap that it doesn't need to, how ties are settled, each standing's depth, and
+  which mistake a refusal names.
+- Reading the files, and printing the report and its numbers. So it's only tested that a mark, a cap
+  or a signature in a file reaches the library, and that the printed verdict is the audit's.
