@@ -95,12 +95,12 @@ given.
 
 **Proved:**
 - The tree has the names, hours, caps, exclusive marks and nesting that the office wrote.
-- Requirements are refused just if a name is blank or repeated. A log is refused just if an id is
+- The library refuses requirements just if a name is blank or repeated, and a log just if an id is
   blank or repeated, or an area is unknown.
 - Two orders of the same log are both refused, or get identical audits.
 - An audit lists every entry exactly once, unchanged.
 - Each requirement's counted hours and cap used are the exact sums of the shares, and the totals are
-  the exact sums of the standings. That includes the arithmetic on fractions, at any size.
+  the exact sums of the standings. That includes adding and comparing fractions of any size.
 - A trainee qualifies just when their shares add up to all the hours of every requirement.
 
 **Checked on every call,** which panics if the check fails. It's proved that no audit that breaks
@@ -111,8 +111,8 @@ one of these gets past the check:
 - The prior credit that counts toward an area or anything beneath it, combined, is within its cap.
 - An entry gives no more hours than it has, and only to the areas that it names and those above
   them.
-- No allocation that keeps these rules fills more, however finely it divides the hours. So if any
-  would qualify the trainee, this one does.
+- No allocation that keeps the rules, with caps counted as NOTES.md says, fills more, however finely
+  it divides the hours. So if any would qualify the trainee, this one does.
 
 **Only tested:**
 - That the solver finishes and passes the check. The proofs say nothing of a call that panics or
@@ -120,7 +120,8 @@ one of these gets past the check:
 - That src/rules.stet says what SPEC.md and NOTES.md mean. A separate model lists every way to use
   an hour in small cases. The check has to accept just those ways, and an audit has to fill exactly
   what the model can with divided hours, and at least what it can with whole ones.
-- That a share uses no cap that it doesn't need to, how ties are settled, each standing's depth, and
-  which mistake a refusal names.
+- That a share uses no cap that it doesn't need to, that like entries are used up in the order of
+  their ids, each standing's depth, and which mistake a refusal names.
+- Dividing fractions, keeping them in lowest terms, and showing them as text or floats.
 - Reading the files, and printing the report and its numbers. So it's only tested that a mark, a cap
   or a signature in a file reaches the library, and that the printed verdict is the audit's.

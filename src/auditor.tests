@@ -99,6 +99,12 @@ test "hours are divided where that fills more" {
   expect filled(requirements, log) == "top 0, a 1, b 0.5, c 1"
 }
 
+test "like entries are used up in the order of their ids, compared as text" {
+  log = [worked("9", 4, "a"), worked("10", 4, "a"), worked("2", 4, "a")]
+  expect audit(Tree([area("a", 5)]), log).outcomes.map(it => "{it.entry.id}: {it.unused()}")
+    == ["10: 0", "2: 3", "9: 4"]
+}
+
 test "empty input and the largest hours" {
   expect audit(Tree([]), []).qualifies()
   expect filled([area("a", 1)], [worked("1", 0, "a"), worked("2", 5, "")]) == "a 0"
