@@ -89,6 +89,13 @@ test "worked hours go where a cap keeps prior credit out" {
   expect filled(requirements, [worked("1", 8, "a b"), prior("2", 8, "a b")]) == "a 8, b 8"
 }
 
+test "prior credit that goes to one exclusive requirement leaves the other's cap alone" {
+  tree = Tree([capped(30, exclusive("wiring", 20)), capped(30, exclusive("motors", 20))])
+  result = audit(tree, [prior("college", 20, "wiring motors"), worked("week-1", 20, "motors")])
+  expect result.outcomes[0].shares[0].toward == ["wiring"]
+  expect result.standings.map(it => "{it.name} {it.cap_used}") == ["wiring 20", "motors 0"]
+}
+
 // In whole hours, only two of these three can be filled.
 test "hours are divided where that fills more" {
   requirements = [
