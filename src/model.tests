@@ -178,6 +178,12 @@ fn World.expect_lawful(self, result: Audit) {
       expect share.hours.is_positive() and not share.toward.is_empty()
       expect ways.has((indexes(share.toward), indexes(share.caps)))
       expect indexes(share.toward).count(area => @areas[area].is_exclusive) <= 1
+
+      // It couldn't have counted toward the same areas with only some of the caps that it uses.
+      caps = indexes(share.caps)
+      expect not ways.any(
+        way => way.0 == indexes(share.toward) and way.1 != caps and way.1.all(it => caps.has(it))
+      )
     }
   }
 
