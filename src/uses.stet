@@ -49,7 +49,8 @@ pub type Reach { roots: List<Branch>, exclusive_areas: List<Size> }
 
 type Branch { area: Size, is_named: Bool, cap_row: Size?, branches: List<Branch> }
 
-type Offer { worth: Fraction = zero(), rows: List<Size> = [] }
+// If it doesn't count toward any area, it's only a way to those above, and its rows are all caps.
+type Offer { worth: Fraction = zero(), rows: List<Size> = [], counts: Bool = false }
 
 pub fn Reach.new(tree: Tree, layout: Layout, named: [Size], is_prior: Bool) -> Reach {
   areas = tree.with_ancestors(named)
@@ -84,12 +85,17 @@ pub fn Reach.best_use(self, tree: Tree, prices: [Fraction]) -> List<Size> {
 fn Branch.best_offer(self, tree: Tree, chosen: Size?, prices: [Fraction]) -> Offer {
   // An hour can't stop at an area that its entry doesn't name, or it would dodge the caps below.
   var offer = combine(@branches, @is_named, tree, chosen, prices)
-  if tree.is_open(@area, chosen) { offer.add_row(@area, prices) }
+  if tree.is_open(@area, chosen) {
+    offer.add_row(@area, prices)
+    offer.counts = true
+  }
+
   if @cap_row is some(row) { offer.add_row(row, prices) }
   offer
 }
 
-// Takes every branch that loses nothing. If there's none but one is needed, takes the least bad.
+// Takes every branch that counts toward an area and loses nothing. If there's none but one is
+// needed, takes the least bad.
 fn combine(
   branches: [Branch],
   may_take_none: Bool,
@@ -100,8 +106,8 @@ fn combine(
   var taken: Offer? = none, least_bad: Offer? = none
   for branch in branches {
     offer = branch.best_offer(tree, chosen, prices)
-    if offer.worth.is_negative() {
-      if least_bad is not some(other) or offer.worth.exceeds(other.worth) { least_bad = offer }
+    if offer.worth.is_negative() or not offer.counts {
+      if least_bad is not some(other) or offer.beats(other) { least_bad = offer }
     } else if edit taken is some(sum) {
       sum.worth = sum.worth.add(offer.worth)
       sum.rows.extend(offer.rows)
@@ -112,6 +118,11 @@ fn combine(
 
   if may_take_none { return taken else Offer {} }
   taken else least_bad else panic("an area that isn't named is above one that is")
+}
+
+// A cap that has room costs nothing, but still shouldn't be used if there's a way around it.
+fn Offer.beats(self, other: Offer) -> Bool {
+  if @worth == other.worth { @rows.size < other.rows.size } else { @worth.exceeds(other.worth) }
 }
 
 fn Offer.add_row(edit self, row: Size, prices: [Fraction]) {
