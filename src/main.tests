@@ -57,6 +57,18 @@ test "a mistake is reported with its file, and nothing is printed" with scenario
   })
 }
 
+test "a name that a log would take for other requirements is refused" with scenarios {
+  (name, taken_for) =
+    each(("Safety ", `"Safety"`), ("Health; Safety", `"Health" and "Safety"`), (";", "no area"))
+  with_tool(() => {
+    written = ["Health", "Safety", name].map(it => "\{\"name\": \"{it}\", \"hours\": 5}")
+    write_file("rules", "[{written.join(", ")}]")
+    write_file("log", header + "1,5,\"{name}\",yes,no\n")
+    expect run_command("rules log")
+      == refusal(1, "rules: a log would read the name \"{name}\" as {taken_for}, so rename it")
+  })
+}
+
 test "lost output is reported" with scenarios {
   with_tool(() => {
     process = start_command("rules log")
