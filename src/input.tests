@@ -55,3 +55,30 @@ test "each spelling of yes and no is read, for signed and for prior" {
   log = read_log("id,hours,areas,signed,prior\n1,8,a,{yes},{no}\n2,8,a,{no},{yes}\n")
   expect log.map(entry => (entry.signed, entry.prior)) == [(true, false), (false, true)]
 }
+
+table Piece | text: Str {
+  a         | "a"
+  b         | "b"
+  space     | " "
+  tab       | "\t"
+  newline   | "\n"
+  semicolon | ";"
+  comma     | ","
+  quote     | "\""
+}
+
+type Spelling = List<Piece> where it.size <= 4
+
+test "an entry that names a requirement counts toward just that one, or is refused" (
+  spelling: Spelling,
+) {
+  name = spelling.map(piece => piece.text).join("")
+  written = json.encode_deep(["a", "b", name].map(it => Requirement { name: it, hours: 1 }))
+  tree = read_requirements(written) catch _ { return }
+
+  var log = csv.Writer.for_programs(',')
+  log.write_row(["id", "hours", "areas", "signed", "prior"])
+  log.write_row(["1", "1", name, "yes", "no"])
+  audit = auditor.audit(tree, read_log(log.take_text())) catch _ { return }
+  expect audit.standings.filter(it => it.counted.is_positive()).map(it => it.name) == [name]
+}
