@@ -33,9 +33,10 @@
 - An ordinary area above an exclusive subarea gets that subarea's hours, even inside another
   exclusive area.
 - Prior credit uses the caps on the way up from the area that it's credited through, even where
-  exclusivity keeps it from counting toward a capped area.
-- Names and ids are compared exactly, apart from spaces around them in the CSV file. So the command
-  can't refer to a requirement whose name has a semicolon in it, or a space at either end.
+  exclusivity keeps it from counting toward a capped area. It uses no cap that it could do without.
+- Names and ids are compared exactly, apart from spaces around them in the CSV file. So a log can't
+  name a requirement that has a semicolon in its name, or a space at either end. The command refuses
+  such a name if a log would take it for other requirements, as with "Safety " beside "Safety".
 - A blank or repeated name or id, an unknown area, negative hours or an unknown JSON field refuses
   the whole audit, even in an unsigned entry. An entry with no areas is accepted and never counts.
 - `signed` and `prior` take yes or no, true or false, y or n, or 1 or 0. A blank is refused.

@@ -5,7 +5,27 @@ import ./auditor { Entry, Hours, Requirement, Tree }
 
 pub fn read_requirements(text: Str) -> Tree {
   // A misspelled "prior_cap" or "exclusive" would otherwise drop a rule without a word.
-  Tree(json.decode_strict<List<Requirement>>(text))
+  tree = Tree(json.decode_strict<List<Requirement>>(text))
+
+  // Hours for "Safety " would otherwise go to "Safety", if there are both.
+  for area in tree.areas {
+    read_as = read_areas(area.name)
+    if read_as != [area.name] and read_as.all(name => tree.find(name) is not none) {
+      fail MisreadName { name: area.name, read_as }
+    }
+  }
+
+  tree
+}
+
+// A requirement that a log can't name without seeming to name others, or none.
+pub data MisreadName { name: Text, read_as: List<Text> }
+
+pub MisreadName is Shown {
+  fn text(self) -> Text {
+    others = if @read_as.is_empty() { "no area" } else { "\"{@read_as.join("\" and \"")}\"" }
+    "a log would read the name \"{@name}\" as {others}, so rename it"
+  }
 }
 
 // An Entry whose areas are in one cell, with semicolons between them.
@@ -17,8 +37,12 @@ pub fn read_log(text: Str) -> List<Entry> {
   csv.decode<Row>(text, ',', csv.RecordOptions { trim_cells: true }).map(row => Entry {
     id: row.id,
     hours: row.hours,
-    areas: row.areas.split(';').map(name => "{name.trim()}").filter(name => not name.is_empty()),
+    areas: read_areas(row.areas),
     signed: row.signed,
     prior: row.prior,
   })
+}
+
+fn read_areas(cell: Str) -> List<Text> {
+  cell.split(';').map(name => "{name.trim()}").filter(name => not name.is_empty())
 }

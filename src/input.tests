@@ -56,6 +56,10 @@ test "each spelling of yes and no is read, for signed and for prior" {
   expect log.map(entry => (entry.signed, entry.prior)) == [(true, false), (false, true)]
 }
 
+// A log can't name such an area, but its subareas' hours still reach it.
+expect requirements_error(`[{"name":"a; b","hours":1,"subareas":[{"name":"a","hours":1}]}]`)
+  == "accepted"
+
 table Piece | text: Str {
   a         | "a"
   b         | "b"
