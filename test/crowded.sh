@@ -1,0 +1,55 @@
+#!/bin/sh
+# Runs the built program, $PROGRAM, on logs of an ordinary size whose entries compete for many areas
+# and caps. Each takes a few seconds at most, and a solver that stalls on ties takes minutes.
+set -eu
+
+# try SEED REQUIREMENTS ENTRIES NAMES STEP SIZES PRIOR
+#
+# An entry names up to NAMES areas, has from 1 to SIZES times STEP hours, and has a chance PRIOR of
+# being prior credit. Every requirement and cap is what one way of using the entries adds up to, so
+# everything is met only if no hour is wasted.
+try() {
+  echo "$*"
+  awk -v seed="$1" -v areas="$2" -v entries="$3" -v names="$4" -v step="$5" -v sizes="$6" \
+    -v earlier="$7" '
+    # Each awk has its own rand(), and these logs have to be the same everywhere.
+    function chance() { seed = seed * 16807 % 2147483647; return seed / 2147483647 }
+    function below(n) { return int(chance() * n) }
+
+    function list(above,    a, text) {
+      for (a = 0; a < areas; a++) {
+        if (parent[a] != above) continue
+        text = text (text ? "," : "") sprintf("{\"name\": \"n%d\", \"hours\": %.6f, ", a, required[a]) \
+          sprintf("\"prior_cap\": %.6f, \"exclusive\": %s, ", cap[a], exclusive[a] ? "true" : "false") \
+          "\"subareas\": " list(a) "}"
+      }
+      return "[" text "]"
+    }
+
+    BEGIN {
+      for (a = 0; a < areas; a++) {
+        parent[a] = a < 3 ? -1 : below(a < areas / 3 ? a : areas / 3)
+        exclusive[a] = a >= areas / 3
+      }
+
+      print "id,hours,areas,signed,prior" > "log.csv"
+      for (i = 1; i <= entries; i++) {
+        hours = (1 + below(sizes)) * step; prior = chance() < earlier; named = ""
+        for (n = below(names); n >= 0; n--) {
+          a = below(areas); named = named ";n" a
+          if (n > 0 && (exclusive[a] || chance() < 0.3)) continue
+          for (; a >= 0 && last[a] != i; a = parent[a]) {
+            last[a] = i; required[a] += hours; cap[a] += hours * prior
+          }
+        }
+        printf "e%d,%.6f,%s,yes,%d\n", i, hours, named, prior > "log.csv"
+      }
+
+      print list(-1) > "requirements.json"
+    }'
+
+  timeout 60 "$PROGRAM" requirements.json log.csv > report
+  grep -q 'Every requirement is met' report
+}
+
+try 3 60 250 10 8 1 1  # Days of eight hours, which tie at every step.
