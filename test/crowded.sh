@@ -52,4 +52,10 @@ try() {
   grep -q 'Every requirement is met' report
 }
 
-try 3 60 250 10 8 1 1  # Days of eight hours, which tie at every step.
+for seed in 1 2 3; do
+  try $seed 60 250 10 8 1 1       # Days of eight hours, which tie at every step.
+  try $seed 60 400 10 4 2 1       # Half days and whole ones.
+  try $seed 40 400 20 1 1 1       # Single hours, with more to choose from.
+  try $seed 100 300 10 7.5 1 0.9  # Some worked hours among the prior ones.
+  try $seed 300 400 8 8 1 0       # Only worked hours.
+done
