@@ -61,13 +61,38 @@ type Sparse = Map<Size, Fraction>
 // The variables that may be above zero: one in a slot for each row, and each supply's main use.
 type Basis {
   slots: List<Slot>,
-  main_uses: List<Portion>,
+  main_uses: List<MainUse>,
   inverse: List<Sparse>,  // The inverse of the slots' matrix, by row and then by slot.
   prices: List<Fraction>,
-  tie_breaker: random.Rng,
+  rng: random.Rng,  // Its seed is fixed, so the same problem always gets the same solution.
 }
 
-type Slot { variable: Variable, amount: Fraction }
+type Slot { variable: Variable, level: Level }
+type MainUse { rows: List<Size>, level: Level }
+
+// An amount, plus `nudge` times a number that's too small to matter except in a tie.
+//
+// Equal supplies run out together, and the steps after that gain nothing, so the solver could
+// wander among them for a very long time. A random nudge to each supply keeps them apart. Nudges
+// only choose among tied steps, so the solution is still a best one for the real problem.
+type Level { amount: Fraction, nudge: Fraction = zero() }
+
+fn nudged(amount: Fraction, edit rng: random.Rng) -> Level {
+  Level { amount, nudge: Fraction(1_000_000 + rng.below(1_000_000)) }
+}
+
+fn Level.lower(edit self, rate: Fraction, step: Level) {
+  @amount = @amount.sub(rate.mul(step.amount))
+  @nudge = @nudge.sub(rate.mul(step.nudge))
+}
+
+fn Level.div(self, rate: Fraction) -> Level {
+  Level { amount: @amount.div(rate), nudge: @nudge.div(rate) }
+}
+
+fn Level.exceeds(self, other: Level) -> Bool {
+  if @amount == other.amount { @nudge.exceeds(other.nudge) } else { @amount.exceeds(other.amount) }
+}
 
 // How fast each slot and each main use shrinks as another variable grows.
 type Rates { slots: Sparse, main_uses: Sparse }
@@ -76,15 +101,16 @@ type Place = slot(Size) | main_use(Size)
 
 // Starts with nothing used, and so with every demand short.
 fn Basis.new(rows: [Row], supplies: [Fraction]) -> Basis {
+  var rng = random.new(0)
   Basis {
     slots: List.filled_by(rows.size, row => match rows[row] {
-      :demand(amount) => Slot { variable: :shortfall(row), amount }
-      :limit(amount) => Slot { variable: :room(row), amount }
+      :demand(amount) => Slot { variable: :shortfall(row), level: Level { amount } }
+      :limit(amount) => Slot { variable: :room(row), level: Level { amount } }
     }),
-    main_uses: supplies.map(amount => Portion { rows: [], amount }),
+    main_uses: supplies.map(amount => MainUse { rows: [], level: nudged(amount, edit rng) }),
     inverse: List.filled_by(rows.size, row => Map.of_pairs([(Size(row), one())])),
     prices: rows.map(row => if row is :demand(_) { one() } else { zero() }),
-    tie_breaker: random.new(0),
+    rng,
   }
 }
 
@@ -115,18 +141,13 @@ fn Basis.gainful_slack(self, rows: [Row]) -> Variable? {
 // Raises a variable until another one reaches zero, and puts it in that one's place.
 fn Basis.enter(edit self, variable: Variable) {
   rates = @rates(variable)
-  (leaving, amount) = @first_to_run_out(rates)
-  for slot, rate in rates.slots {
-    @slots[slot].amount = @slots[slot].amount.sub(rate.mul(amount))
-  }
-
-  for supply, rate in rates.main_uses {
-    @main_uses[supply].amount = @main_uses[supply].amount.sub(rate.mul(amount))
-  }
+  (leaving, level) = @first_to_run_out(rates)
+  for slot, rate in rates.slots { @slots[slot].level.lower(rate, level) }
+  for supply, rate in rates.main_uses { @main_uses[supply].level.lower(rate, level) }
 
   match leaving {
-    :slot(slot) => @pivot(slot, Slot { variable, amount })
-    :main_use(supply) => @replace_main_use(supply, Slot { variable, amount })
+    :slot(slot) => @pivot(slot, Slot { variable, level })
+    :main_use(supply) => @replace_main_use(supply, Slot { variable, level })
   }
 }
 
@@ -156,25 +177,26 @@ fn Basis.slot_rates(self, variable: Variable) -> Sparse {
 }
 
 // Returns the first variable to reach zero, and how far the entering one has grown by then.
-fn Basis.first_to_run_out(edit self, rates: Rates) -> (Place, Fraction) {
-  var shrinking = List<(Place, Fraction)>()
+fn Basis.first_to_run_out(edit self, rates: Rates) -> (Place, Level) {
+  var shrinking = List<(Place, Level)>()
   for slot, rate in rates.slots {
-    if rate.is_positive() { shrinking.push((:slot(slot), @slots[slot].amount.div(rate))) }
+    if rate.is_positive() { shrinking.push((:slot(slot), @slots[slot].level.div(rate))) }
   }
 
   for supply, rate in rates.main_uses {
     if rate.is_positive() {
-      shrinking.push((:main_use(supply), @main_uses[supply].amount.div(rate)))
+      shrinking.push((:main_use(supply), @main_uses[supply].level.div(rate)))
     }
   }
 
   var least = (shrinking.first() else panic("a shortfall can't drop forever")).1
-  for (_, amount) in shrinking { least = least.min(amount) }
-  shrinking.retain(((_, amount)) => amount == least)
+  for (_, level) in shrinking {
+    if least.exceeds(level) { least = level }
+  }
 
-  // Ties are common, and a fixed preference among them could go around in a circle forever. The
-  // generator has a fixed seed, so the same problem still gets the same solution.
-  shrinking[@tie_breaker.below(shrinking.size)]
+  // Rows can still tie, and a fixed preference among them could go around in a circle forever.
+  shrinking.retain(((_, level)) => level == least)
+  shrinking[@rng.below(shrinking.size)]
 }
 
 // Replaces a main use that has run out.
@@ -183,13 +205,13 @@ fn Basis.replace_main_use(edit self, supply: Size, entering: Slot) {
     .filled_by(@slots.size, slot => Size(slot))
     .filter(slot => @slots[slot].variable is :use(owner, _) and owner == supply)
   heir = others.first() else {
-    @main_uses[supply] = entering.portion()
+    @main_uses[supply] = entering.as_main_use()
     return
   }
 
   // Another use of the supply becomes the main one. That changes what the supply's slots are
   // measured from, and frees a slot for the entering variable.
-  @main_uses[supply] = @slots[heir].portion()
+  @main_uses[supply] = @slots[heir].as_main_use()
   for edit column in @inverse {
     sum = total(others, slot => column.get(slot) else zero())
     column.swap_remove(heir)
@@ -214,9 +236,9 @@ fn Basis.pivot(edit self, slot: Size, entering: Slot) {
 }
 
 fn Basis.into_solution(take self) -> Solution {
-  var portions = @main_uses.map(main_use => List.filled(1, main_use))
+  var portions = @main_uses.map(main_use => List.filled(1, main_use.portion()))
   for slot in @slots {
-    if slot.variable is :use(supply, _) { portions[supply].push(slot.portion()) }
+    if slot.variable is :use(supply, _) { portions[supply].push(slot.as_main_use().portion()) }
   }
 
   for edit list in portions {
@@ -226,10 +248,12 @@ fn Basis.into_solution(take self) -> Solution {
   Solution { portions, prices: @prices }
 }
 
-fn Slot.portion(self) -> Portion {
+fn Slot.as_main_use(self) -> MainUse {
   :use(_, rows) = @variable else panic("only a use can take the place of a use")
-  Portion { rows, amount: @amount }
+  MainUse { rows, level: @level }
 }
+
+fn MainUse.portion(self) -> Portion { Portion { rows: @rows, amount: @level.amount } }
 
 fn add_scaled(edit vector: Sparse, other: Sparse, factor: Fraction) {
   for at, value in other { add_at(edit vector, at, value.mul(factor)) }
