@@ -96,6 +96,14 @@ test "prior credit that goes to one exclusive requirement leaves the other's cap
   expect result.standings.map(it => "{it.name} {it.cap_used}") == ["wiring 20", "motors 0"]
 }
 
+test "prior credit that uses a subarea's cap counts toward it, if no other exclusive one gets it" {
+  electrical = area("electrical", 20, [capped(20, exclusive("motors", 5))])
+  tree = Tree([capped(0, exclusive("safety", 10)), electrical])
+  result = audit(tree, [prior("college", 15, "safety motors"), worked("week-1", 5, "motors")])
+  expect result.outcomes[0].shares
+    == [Share { hours: Fraction(15), toward: ["electrical", "motors"], caps: ["motors"] }]
+}
+
 // In whole hours, only two of these three can be filled.
 test "hours are divided where that fills more" {
   requirements = [
