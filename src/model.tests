@@ -184,6 +184,12 @@ fn World.expect_lawful(self, result: Audit) {
       expect not ways.any(
         way => way.0 == indexes(share.toward) and way.1 != caps and way.1.all(it => caps.has(it))
       )
+
+      // With the caps that it uses, it couldn't have counted toward any more areas.
+      toward = indexes(share.toward)
+      expect not ways.any(
+        way => way.1 == caps and way.0 != toward and toward.all(it => way.0.has(it))
+      )
     }
   }
 
