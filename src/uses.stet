@@ -44,8 +44,9 @@ pub fn Layout.area_prices(self, prices: [Fraction]) -> List<Price> {
   })
 }
 
-// The part of the tree that an entry's hours can reach.
-pub type Reach { roots: List<Branch>, exclusive_areas: List<Size> }
+// The part of the tree that an entry's hours can reach. An hour goes to one of its exclusive areas
+// or to none, which is the last choice, so that it loses a tie.
+pub type Reach { roots: List<Branch>, choices: List<Size?> }
 
 type Branch { area: Size, is_named: Bool, cap_row: Size?, branches: List<Branch> }
 
@@ -64,16 +65,19 @@ pub fn Reach.new(tree: Tree, layout: Layout, named: [Size], is_prior: Bool) -> R
     stack.push(Branch { area, is_named: named.has(area), cap_row, branches })
   }
 
-  Reach { roots: stack, exclusive_areas: areas.filter(area => tree.areas[area].is_exclusive) }
+  var choices = List<Size?>()
+  for area in areas {
+    if tree.areas[area].is_exclusive { choices.push(area) }
+  }
+
+  choices.push(none)
+  Reach { roots: stack, choices }
 }
 
 // Returns the use that's worth the most at these prices, of which no demand's may be negative.
 pub fn Reach.best_use(self, tree: Tree, prices: [Fraction]) -> List<Size> {
-  if @exclusive_areas.is_empty() { return combine(@roots, true, tree, none, prices).rows }
-
-  // Choosing an exclusive area only opens more areas, so it's never better to choose none.
   var best = Offer {}
-  for chosen in @exclusive_areas {
+  for chosen in @choices {
     offer = combine(@roots, true, tree, chosen, prices)
     if offer.worth.exceeds(best.worth) { best = offer }
   }
@@ -94,8 +98,8 @@ fn Branch.best_offer(self, tree: Tree, chosen: Size?, prices: [Fraction]) -> Off
   offer
 }
 
-// Takes every branch that counts toward an area and loses nothing. If there's none but one is
-// needed, takes the least bad.
+// Takes the branch that leads to the chosen area, and every one that counts toward an area and
+// loses nothing. If there's none but one is needed, takes the least bad.
 fn combine(
   branches: [Branch],
   may_take_none: Bool,
@@ -106,7 +110,8 @@ fn combine(
   var taken: Offer? = none, least_bad: Offer? = none
   for branch in branches {
     offer = branch.best_offer(tree, chosen, prices)
-    if offer.worth.is_negative() or not offer.counts {
+    leads_to_chosen = chosen is some(area) and tree.contains(branch.area, area)
+    if not leads_to_chosen and (offer.worth.is_negative() or not offer.counts) {
       if least_bad is not some(other) or offer.beats(other) { least_bad = offer }
     } else if edit taken is some(sum) {
       sum.worth = sum.worth.add(offer.worth)
