@@ -13,6 +13,9 @@
 5. **What does a cap count?** We count each prior hour once, however many subareas it fills. Prior
    hours that a subarea's cap turns away can't count toward the areas above it either, unless the
    entry also names a way there that has room.
+6. **Do an area and its subareas both add to the total?** We say yes. So one missing hour of a
+   subarea can add two to "Short by", and a scarce hour goes to a subarea of an unfilled area before
+   a requirement that stands alone. The alternative is to count each missing hour once.
 
 ## Rules that must always hold
 1. I get as many required hours as the rules permit. A flexible entry is never wasted.
@@ -25,11 +28,13 @@
 
 ## Other rules
 - Where allocations tie, the choice is fixed but has no meaning, and one new entry can move others'
-  hours. No requirement has priority, and a shortfall isn't spread evenly.
+  hours. In a tie no requirement has priority, and a shortfall isn't spread evenly.
 - Entries that differ only in id and hours are used up in the order of their ids, compared as text.
   The report lists entries in that order too.
 - Hours that fill nothing more may be left unused, so "Counted" isn't all that a trainee has logged.
   It can be above "Required", usually because those hours were also needed elsewhere.
+- An hour that's used counts toward every area that it can without using another cap, even one
+  that's already full.
 - An ordinary area above an exclusive subarea gets that subarea's hours, even inside another
   exclusive area.
 - Prior credit uses the caps on the way up from the area that it's credited through, even where

@@ -84,8 +84,10 @@ tally.stet adds up the shares, verify.stet checks them against the rules, and bo
 the solver's prices that no allocation fills more, using a search of its own in route.stet.
 
 A log of 2,000 entries takes about 0.1 s. With 200 requirements and 100,000 entries that name up to
-three areas each, it takes about 10 s. It's slower if there's no hour to spare (40 s for 50,000
-entries), or if entries name dozens of areas each (up to two minutes for 2,000).
+three areas each, it takes about 10 s. It's slower if entries name dozens of areas each (up to two
+minutes for 2,000), or if there's no hour to spare (over 10 s for the 10,000 entries in
+test/large.sh). The slowest logs found are all prior credit, with every area capped and no hour to
+spare: 1,000 entries against 200 such requirements take about two minutes.
 
 ## What's proved, checked and tested
 
@@ -116,12 +118,15 @@ one of these gets past the check:
 
 **Only tested:**
 - That the solver finishes and passes the check. The proofs say nothing of a call that panics or
-  never ends. The tests try hours of any size, and a log of 10,000 entries with no hour to spare.
+  never ends. The tests try hours of any size, a log of 10,000 entries with no hour to spare, and
+  logs of equal entries that compete for many caps.
 - That src/rules.stet says what SPEC.md and NOTES.md mean. A separate model lists every way to use
   an hour in small cases. The check has to accept just those ways, and an audit has to fill exactly
   what the model can with divided hours, and at least what it can with whole ones.
-- That a share uses no cap that it doesn't need to, that like entries are used up in the order of
-  their ids, each standing's depth, and which mistake a refusal names.
+- That a share uses no cap that it doesn't need to, and counts toward every area that it can with
+  those caps, even a full one. The check would let it use more caps, or leave out a full area.
+- That like entries are used up in the order of their ids, each standing's depth, and which mistake
+  a refusal names.
 - Dividing fractions, keeping them in lowest terms, and showing them as text or floats.
 - Reading the files, and printing the report and its numbers. So it's only tested that a mark, a cap
   or a signature in a file reaches the library, and that the printed verdict is the audit's.
