@@ -14,8 +14,10 @@
    hours that a subarea's cap turns away can't count toward the areas above it either, unless the
    entry also names a way there that has room.
 6. **Do an area and its subareas both add to the total?** We say yes. So one missing hour of a
-   subarea can add two to "Short by", and a scarce hour goes to a subarea of an unfilled area before
-   a requirement that stands alone. The alternative is to count each missing hour once.
+   subarea can add two to "Short by". The alternative is to count each missing hour once.
+7. **Can an area get an hour that its exclusive subarea doesn't?** We say yes. An entry that names
+   exclusive Motors and exclusive Safety can count toward Safety, and still toward Electrical, an
+   ordinary area above Motors. The alternative is that Electrical gets it only if Motors does.
 
 ## Rules that must always hold
 1. I get as many required hours as the rules permit. A flexible entry is never wasted.
