@@ -1,23 +1,7 @@
 # Notes
 
 ## Open questions about the spec
-1. **Is "exclusive" a mark on a requirement, or a list of pairs?** We take it as a mark. An hour
-   counts toward at most one marked requirement, and is shared freely with unmarked ones.
-2. **Does an hour in a subarea count toward the areas above it?** We say yes, and not the other way
-   around. It follows that an exclusive area covers its subareas: an hour can't count toward a part
-   of one exclusive area and also toward another.
-3. **What if an exclusive area has an exclusive subarea?** We follow the spec to the letter: an hour
-   counts toward one or the other, so the two need separate hours.
-4. **Can an hour be divided?** We say yes, as finely as it takes. So the most credit is sometimes
-   more than whole hours could give, and can have a fraction such as a third.
-5. **What does a cap count?** We count each prior hour once, however many subareas it fills. Prior
-   hours that a subarea's cap turns away can't count toward the areas above it either, unless the
-   entry also names a way there that has room.
-6. **Do an area and its subareas both add to the total?** We say yes. So one missing hour of a
-   subarea can add two to "Short by". The alternative is to count each missing hour once.
-7. **Can an area get an hour that its exclusive subarea doesn't?** We say yes. An entry that names
-   exclusive Motors and exclusive Safety can count toward Safety, and still toward Electrical, an
-   ordinary area above Motors. The alternative is that Electrical gets it only if Motors does.
+None.
 
 ## Rules that must always hold
 1. I get as many required hours as the rules permit. A flexible entry is never wasted.
@@ -27,8 +11,27 @@
 5. My prior credit in an area and everything beneath it, combined, is never over that area's cap.
 6. An entry never gives more hours than it has, and only to the areas it names and those above them.
 7. I qualify just when every requirement has all of its hours. Nothing is rounded in my favor.
+8. If I work the plan's hours where it says, I qualify, and no fewer hours of such work would do.
+9. The order of my log changes nothing in the plan, and unsigned hours never shorten it.
 
 ## Other rules
+- "Exclusive" is a mark on a requirement, and not a list of pairs. An hour counts toward at most one
+  marked requirement, and is shared freely with unmarked ones.
+- An hour in a subarea counts toward the areas above it, and not the other way around. So an
+  exclusive area covers its subareas: an hour can't count toward a part of one exclusive area and
+  also toward another.
+- An exclusive area and its exclusive subarea need separate hours.
+- An hour can be divided as finely as it takes. So the most credit is sometimes more than whole
+  hours could give, and can have a fraction such as a third.
+- A cap counts each prior hour once, however many subareas it fills. Prior hours that a subarea's
+  cap turns away can't count toward the areas above it either, unless the entry also names a way
+  there that has room.
+- An area and its subareas both add to the report's totals. So one missing hour of a subarea can add
+  two to "Short by".
+- An area can get an hour that its exclusive subarea doesn't. An entry that names exclusive Motors
+  and exclusive Safety can count toward Safety, and still toward Electrical, an ordinary area above
+  Motors.
+- An empty list of requirements is accepted. It's met, and has 0 hours to work.
 - Where allocations tie, the choice is fixed but has no meaning, and one new entry can move others'
   hours. In a tie no requirement has priority, and a shortfall isn't spread evenly.
 - Entries that differ only in id and hours are used up in the order of their ids, compared as text.
@@ -47,3 +50,18 @@
 - A blank or repeated name or id, an unknown area, negative hours or an unknown JSON field refuses
   the whole audit, even in an unsigned entry. An entry with no areas is accepted and never counts.
 - `signed` and `prior` take yes or no, true or false, y or n, or 1 or 0. A blank is refused.
+
+### The plan
+- The plan is the fewest new hours that would qualify the trainee. Each is signed, isn't prior
+  credit, and is logged under just one requirement. The log's own hours may be allocated afresh.
+- "To work" is the plan's hours in a requirement and everything beneath it. The total is the sum of
+  the top-level rows, and is 0 just when the trainee already qualifies.
+- No hours are put in a subarea if the trainee would still qualify with some of them logged under
+  the area above it. Any other tie is settled in a fixed way that has no meaning.
+- "At least" is the fewest new hours in a requirement and everything beneath it, however much is
+  worked elsewhere. It doesn't depend on ties, and is never more than "To work".
+- If any entry is unsigned, even one with no hours, the plan also gives the total with every entry
+  signed, and prior credit still under its caps. Unsigned entries change nothing else in it.
+- A plan's hours are exact, so they can have a fraction such as a third. A log has only six decimal
+  places, so such hours have to be rounded up when they're logged.
+- A plan refuses just the files that the report does, in the same way.
