@@ -21,6 +21,7 @@ pub fn allocate(tree: Tree, log: [Resolved]) -> Allocation {
   solution = simplex.solve(
     layout.rows,
     pools.map(pool => pool.hours),
+    [],
     (pool, prices) => pools[pool].reach.best_use(tree, prices),
   )
 

@@ -5,6 +5,9 @@
 // that's put to that use adds one to all of them. A supply may have too many uses to list, so the
 // solver puts a price on each row and asks the caller for the use that's worth the most.
 //
+// A problem may also have purchases, which are like uses, but have a cost and never run out. A unit
+// of shortfall costs one more than the dearest of them, and the solver finds the least total cost.
+//
 // A long log has many supplies, so they're kept out of the matrix (Dantzig and Van Slyke's
 // "generalized upper bounding"). Each supply has a main use, which takes whatever its other uses
 // leave, and those others are measured by how they differ from it.
@@ -13,29 +16,35 @@ import ./fraction { Fraction, one, total, zero }
 
 pub type Row = demand(Fraction) | limit(Fraction)
 
+// Each unit that's bought adds one to all of these rows.
+pub data Purchase { rows: List<Size>, cost: Fraction }
+
 // The part of a supply that's put to one use.
 pub data Portion { rows: List<Size>, amount: Fraction }
 
 pub data Solution {
   portions: List<List<Portion>>,  // Those of each supply, without the part that's left over.
-  prices: List<Fraction>,  // The shortfall that would be saved if a use added one more to each row.
+  bought: List<Fraction>,  // How much of each purchase.
+  prices: List<Fraction>,  // The cost that would be saved if a use added one more to each row.
 }
 
 // `best_use` takes a supply and the prices, and returns a use of that supply with the most `worth`,
-// which may be the empty one. No amount may be negative.
+// which may be the empty one. No amount or cost may be negative.
 pub fn solve(
   rows: [Row],
   supplies: [Fraction],
+  purchases: [Purchase],
   best_use: fn(Size, [Fraction]) -> List<Size>,
 ) -> Solution {
-  var basis = Basis(rows, supplies), supply = 0, settled = 0
+  var basis = Basis(rows, supplies, purchases), supply = 0, settled = 0
+  basis.settle_prices(rows)
 
   // Visit the supplies in turn, until a whole round finds nothing better.
   while settled < supplies.size {
     candidate = Variable.use(supply, best_use(supply, basis.prices))
     if basis.gain(candidate).is_positive() {
       basis.enter(candidate)
-      while basis.gainful_slack(rows) is some(slack) { basis.enter(slack) }
+      basis.settle_prices(rows)
       settled = 0
     } else {
       settled += 1
@@ -51,7 +60,8 @@ pub fn worth(use: [Size], prices: [Fraction]) -> Fraction { total(use, row => pr
 
 type Variable =
   | use(supply: Size, rows: List<Size>)
-  | shortfall(row: Size)  // What a demand lacks, which is the only thing that has a cost.
+  | purchase(at: Size)
+  | shortfall(row: Size)  // What a demand lacks.
   | surplus(row: Size)    // What a demand gets beyond its amount.
   | room(row: Size)       // What's left of a limit.
 
@@ -64,6 +74,8 @@ type Basis {
   main_uses: List<MainUse>,
   inverse: List<Sparse>,  // The inverse of the slots' matrix, by row and then by slot.
   prices: List<Fraction>,
+  purchases: List<Purchase>,
+  shortfall_cost: Fraction,
   rng: random.Rng,  // Its seed is fixed, so the same problem always gets the same solution.
 }
 
@@ -100,8 +112,10 @@ type Rates { slots: Sparse, main_uses: Sparse }
 type Place = slot(Size) | main_use(Size)
 
 // Starts with nothing used, and so with every demand short.
-fn Basis.new(rows: [Row], supplies: [Fraction]) -> Basis {
-  var rng = random.new(0)
+fn Basis.new(rows: [Row], supplies: [Fraction], purchases: [Purchase]) -> Basis {
+  var rng = random.new(0), dearest = zero()
+  for purchase in purchases { dearest = dearest.max(purchase.cost) }
+  shortfall_cost = dearest.add(one())
   Basis {
     slots: List.filled_by(rows.size, row => match rows[row] {
       :demand(amount) => Slot { variable: :shortfall(row), level: Level { amount } }
@@ -109,30 +123,42 @@ fn Basis.new(rows: [Row], supplies: [Fraction]) -> Basis {
     }),
     main_uses: supplies.map(amount => MainUse { rows: [], level: nudged(amount, edit rng) }),
     inverse: List.filled_by(rows.size, row => Map.of_pairs([(Size(row), one())])),
-    prices: rows.map(row => if row is :demand(_) { one() } else { zero() }),
+    prices: rows.map(row => if row is :demand(_) { shortfall_cost } else { zero() }),
+    purchases,
+    shortfall_cost,
     rng,
   }
 }
 
-// Returns how much the total shortfall drops for each unit of this variable.
+// Returns how much the total cost drops for each unit of this variable.
 fn Basis.gain(self, variable: Variable) -> Fraction {
   match variable {
     :use(supply, rows) => worth(rows, @prices).sub(worth(@main_uses[supply].rows, @prices))
-    :shortfall(row) => @prices[row].sub(one())
+    :purchase(at) => worth(@purchases[at].rows, @prices).sub(@purchases[at].cost)
+    :shortfall(row) => @prices[row].sub(@shortfall_cost)
     :surplus(row) => @prices[row].neg()
     :room(row) => @prices[row]
   }
 }
 
+// Takes steps until only a use could gain anything.
+fn Basis.settle_prices(edit self, rows: [Row]) {
+  while @gainful_variable(rows) is some(variable) { @enter(variable) }
+}
+
 // Returns a variable that has a gain and isn't a use, if there is one.
-fn Basis.gainful_slack(self, rows: [Row]) -> Variable? {
+fn Basis.gainful_variable(self, rows: [Row]) -> Variable? {
   for row, price in @prices {
     match rows[row] {
       :demand(_) if price.is_negative() => return :surplus(row)
-      :demand(_) if price.exceeds(one()) => return :shortfall(row)
+      :demand(_) if price.exceeds(@shortfall_cost) => return :shortfall(row)
       :limit(_) if price.is_positive() => return :room(row)
       else => {}
     }
+  }
+
+  for at in 0..@purchases.size {
+    if @gain(:purchase(at)).is_positive() { return :purchase(at) }
   }
 
   none
@@ -169,6 +195,7 @@ fn Basis.slot_rates(self, variable: Variable) -> Sparse {
       for row in rows { add_scaled(edit rates, @inverse[row], one()) }
       for row in @main_uses[supply].rows { add_scaled(edit rates, @inverse[row], one().neg()) }
     }
+    :purchase(at) => for row in @purchases[at].rows { add_scaled(edit rates, @inverse[row], one()) }
     :shortfall(row) | :room(row) => add_scaled(edit rates, @inverse[row], one())
     :surplus(row) => add_scaled(edit rates, @inverse[row], one().neg())
   }
@@ -189,7 +216,7 @@ fn Basis.first_to_run_out(edit self, rates: Rates) -> (Place, Level) {
     }
   }
 
-  var least = (shrinking.first() else panic("a shortfall can't drop forever")).1
+  var least = (shrinking.first() else panic("a cost can't drop forever")).1
   for (_, level) in shrinking {
     if least.exceeds(level) { least = level }
   }
@@ -237,7 +264,9 @@ fn Basis.pivot(edit self, slot: Size, entering: Slot) {
 
 fn Basis.into_solution(take self) -> Solution {
   var portions = @main_uses.map(main_use => List.filled(1, main_use.portion()))
+  var bought = List.filled(@purchases.size, zero())
   for slot in @slots {
+    if slot.variable is :purchase(at) { bought[at] = slot.level.amount }
     if slot.variable is :use(supply, _) { portions[supply].push(slot.as_main_use().portion()) }
   }
 
@@ -245,7 +274,7 @@ fn Basis.into_solution(take self) -> Solution {
     list.retain(it => it.amount.is_positive() and not it.rows.is_empty())
   }
 
-  Solution { portions, prices: @prices }
+  Solution { portions, bought, prices: @prices }
 }
 
 fn Slot.as_main_use(self) -> MainUse {

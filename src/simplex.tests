@@ -1,7 +1,7 @@
 data Supply { amount: Int, uses: List<List<Size>> }
 
-fn solve_listed(rows: [Row], supplies: [Supply]) -> Solution {
-  solve(rows, supplies.map(supply => Fraction(supply.amount)), (supply, prices) => {
+fn solve_listed(rows: [Row], supplies: [Supply], purchases: [Purchase] = []) -> Solution {
+  solve(rows, supplies.map(supply => Fraction(supply.amount)), purchases, (supply, prices) => {
     var best = List<Size>()
     for use in supplies[supply].uses {
       if worth(use, prices).exceeds(worth(best, prices)) { best = use }
@@ -73,4 +73,63 @@ test "a solution keeps to its limits and meets the bound from its prices" (
   }
 
   expect shortfall == bound
+}
+
+test "what the supplies can't give is bought, as cheaply as it can be" {
+  purchases = [
+    Purchase { rows: [0], cost: Fraction(2) },
+    Purchase { rows: [0, 1], cost: Fraction(3) },
+  ]
+  expect solve_listed([demand(9), demand(4)], [], purchases).bought == [Fraction(5), Fraction(4)]
+
+  supplies = [Supply { amount: 3, uses: [[0], [1]] }]
+  expect solve_listed([demand(9), demand(4)], supplies, purchases).bought
+    == [Fraction(2), Fraction(4)]
+}
+
+data DrawnPurchase { also: u8, cost: Small }
+
+test "if every demand can be bought, all are met, and the cost meets the bound from the prices" (
+  demands: [Small; 5],
+  limit: Small,
+  offers: [DrawnPurchase; 5],
+  drawn: List<DrawnSupply>,
+) {
+  rows = demands.map(n => demand(n)) + [Row.limit(Fraction(limit))]
+  all_rows = List.filled_by(6, row => Size(row))
+  supplies = drawn.map(supply => Supply {
+    amount: supply.amount,
+    uses: supply.uses.map(bits => all_rows.filter(row => ((bits >> row) & 1) == 1)),
+  })
+
+  purchases = List.filled_by(5, at => Purchase {
+    rows: all_rows[..5].filter(row => row == at or ((offers[at].also >> row) & 1) == 1),
+    cost: Fraction(offers[at].cost),
+  })
+
+  solution = solve_listed(rows, supplies, purchases)
+  var cost = zero(), added = all_rows.map(row => solution.added_to(row))
+  for at, purchase in purchases {
+    expect not solution.bought[at].is_negative()
+    expect not worth(purchase.rows, solution.prices).exceeds(purchase.cost)
+    cost = cost.add(purchase.cost.mul(solution.bought[at]))
+    for row in purchase.rows { added[row] = added[row].add(solution.bought[at]) }
+  }
+
+  expect not solution.prices[5].is_positive() and not added[5].exceeds(Fraction(limit))
+  var bound = solution.prices[5].mul(Fraction(limit))
+  for row, amount in demands {
+    expect not solution.prices[row].is_negative() and not Fraction(amount).exceeds(added[row])
+    bound = bound.add(solution.prices[row].mul(Fraction(amount)))
+  }
+
+  for at, supply in supplies {
+    expect not total(solution.portions[at], it => it.amount).exceeds(Fraction(supply.amount))
+
+    var most = zero()
+    for use in supply.uses { most = most.max(worth(use, solution.prices)) }
+    bound = bound.sub(most.mul(Fraction(supply.amount)))
+  }
+
+  expect cost == bound
 }
