@@ -2,7 +2,7 @@
 import ./bound { Price }
 import ./fraction { Fraction }
 import ./requirements { Tree, exact }
-import ./simplex { Portion }
+import ./simplex { Portion, Purchase }
 import ./uses { Layout, Reach }
 import ./work_log { Resolved }
 
@@ -12,16 +12,24 @@ pub data Part { hours: Fraction, toward: List<Size>, caps: List<Size> }
 
 pub data Allocation {
   parts: List<List<Part>>,  // Those of each entry.
+  new_work: List<Part>,     // What's logged under each area, if new work was allowed.
   prices: List<Price>,      // The solver's evidence that no allocation is better.
 }
 
-pub fn allocate(tree: Tree, log: [Resolved]) -> Allocation {
+// Without `costs`, this fills as much as it can. Given the cost of a new hour under each area, it
+// fills everything, with the cheapest new work.
+pub fn allocate(tree: Tree, log: [Resolved], costs: [Size] = []) -> Allocation {
   layout = Layout(tree)
+  purchases = List.filled_by(costs.size, at => Purchase {
+    rows: uses.use_of_new_hour(tree, at),
+    cost: Fraction(costs[at]),
+  })
+
   pools = pool_signed_entries(tree, layout, log)
   solution = simplex.solve(
     layout.rows,
     pools.map(pool => pool.hours),
-    [],
+    purchases,
     (pool, prices) => pools[pool].reach.best_use(tree, prices),
   )
 
@@ -30,7 +38,13 @@ pub fn allocate(tree: Tree, log: [Resolved]) -> Allocation {
     hand_out(solution.portions[at], pool.entries, layout, log, edit parts)
   }
 
-  Allocation { parts, prices: layout.area_prices(solution.prices) }
+  new_work = List.filled_by(purchases.size, at => Part {
+    hours: solution.bought[at],
+    toward: purchases[at].rows,
+    caps: [],
+  })
+
+  Allocation { parts, new_work, prices: layout.area_prices(solution.prices) }
 }
 
 // Signed entries that the rules can't tell apart, which the solver takes as one supply.

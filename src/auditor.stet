@@ -11,6 +11,7 @@ part promises
 import ./allocation { Part }
 import ./bound
 import ./fraction { sum }
+import ./planner
 import ./requirements { exact, in_grains, listed, measures_hours }
 import ./rules
 import ./tally
@@ -47,6 +48,20 @@ pub data Outcome { entry: Entry, shares: List<Share> }
 // Each of these hours counts toward every requirement in `toward`, and uses up the prior credit cap
 // of every area in `caps`.
 pub data Share { hours: Fraction, toward: List<Text>, caps: List<Text> }
+
+// The fewest hours of new work that would qualify a trainee. Each new hour is signed, isn't prior
+// credit, and is logged under just one requirement.
+pub data Plan {
+  targets: List<Target>,  // One for each requirement, in the order that they were written.
+  total: Fraction,
+}
+
+// The new hours in one requirement and everything beneath it.
+pub data Target {
+  name: Text,
+  depth: Size,
+  to_work: Fraction,  // The part that isn't in its subareas is logged under the requirement itself.
+}
 
 pub fn audit(tree: Tree, log: [Entry]) -> Audit fails LogError {
   // Only a blank or repeated id, or an unknown area, refuses an audit.
@@ -111,6 +126,10 @@ fn audit_resolved(tree: Tree, log: [Resolved]) -> Audit {
   }
 
   found
+}
+
+pub fn plan(tree: Tree, log: [Entry]) -> Plan fails LogError {
+  planner.plan(tree, work_log.resolve(tree, log))
 }
 
 pub fn Standing.filled(self) -> Fraction {
@@ -201,7 +220,7 @@ fn outcomes(tree: Tree, log: [Resolved], parts: [List<Part>]) -> List<Outcome> {
   })
 }
 
-fn share(tree: Tree, part: Part) -> Share {
+internal fn share(tree: Tree, part: Part) -> Share {
   Share {
     hours: part.hours,
     toward: part.toward.map(at => tree.areas[at].name),

@@ -2,7 +2,7 @@
 // them all on each whole hour, or divides the hours among them as finely as it takes. The model is
 // written from SPEC.md and NOTES.md, and uses none of the library's rules.
 import random
-import ./auditor { Audit, Entry, Hours, Outcome, Requirement, Share, Tree, audit }
+import ./auditor { Audit, Entry, Hours, Outcome, Plan, Requirement, Share, Tree, audit, plan }
 import ./fraction { Fraction, total, zero }
 import ./report
 import ./tableau { Limit }
@@ -137,17 +137,24 @@ fn one_if(is_true: Bool) -> Int {
   if is_true { 1 } else { 0 }
 }
 
+// Hours that are there to be used, and what each costs if it is.
+data Source { entry: ModelEntry, hours: Fraction, cost: Int = 0 }
+
+fn World.most_filled(self) -> Fraction { @most_worth(1, []) }
+
+// Returns the most that the filled hours can be worth, less the cost of the new work that's used.
 // The variables are the hours that each area has filled, and then the hours of each use.
-fn World.most_filled(self) -> Fraction {
+fn World.most_worth(self, worth_of_hour: Int, new_work: [Source]) -> Fraction {
+  sources = @log.map(entry => Source { entry, hours: @amount(entry.hours) }) + new_work
   var uses = List<Use>(), limits = List<Limit>()
-  for entry, it in @log {
-    for (toward, caps) in @ways(it) { uses.push(Use { entry, toward, caps }) }
+  for entry, it in sources {
+    for (toward, caps) in @ways(it.entry) { uses.push(Use { entry, toward, caps }) }
   }
 
   no_area = all_areas().map(_ => 0)
-  for at, it in @log {
+  for at, it in sources {
     factors = no_area + uses.map(use => one_if(use.entry == at))
-    limits.push(Limit { factors, most: @amount(it.hours) })
+    limits.push(Limit { factors, most: it.hours })
   }
 
   for at, area in @areas {
@@ -164,7 +171,10 @@ fn World.most_filled(self) -> Fraction {
     }
   }
 
-  tableau.maximum(all_areas().map(_ => 1) + uses.map(_ => 0), limits)
+  tableau.maximum(
+    all_areas().map(_ => worth_of_hour) + uses.map(use => -sources[use.entry].cost),
+    limits,
+  )
 }
 
 fn indexes(names: [Text]) -> List<Int> { all_areas().filter(at => names.has("{at}")) }
@@ -318,4 +328,68 @@ test "the report shows where the hours went, and what they add up to" (seed: Int
   required = Fraction(world.areas.sum(area => area.required))
   verdict = if all_short == zero() { "Every requirement is met" } else { "Short by {all_short}" }
   expect summary == "Filled {required.sub(all_short)} of {required} required hours. {verdict}.\n"
+}
+
+fn new_work(under: Int, hours: Fraction, cost: Int = 0) -> Source {
+  Source { entry: ModelEntry { hours: 0, named: [under], signed: true, prior: false }, hours, cost }
+}
+
+fn World.required(self) -> Fraction { @amount(@areas.sum(area => area.required)) }
+
+// Returns true if the trainee would qualify with these new hours logged under each area.
+fn World.qualifies_after(self, hours: [Fraction]) -> Bool {
+  @most_worth(1, all_areas().map(at => new_work(at, hours[at]))) == @required()
+}
+
+// Returns the fewest new hours under these areas, if those under the others are free. A filled hour
+// is worth more than a new one costs, so everything gets filled.
+fn World.fewest_hours(self, within: [Int]) -> Fraction {
+  plenty = all_areas().map(at => new_work(at, @required(), one_if(within.has(at))))
+  @required().mul(Fraction(2)).sub(@most_worth(2, plenty))
+}
+
+fn World.plan(self) -> Plan { plan(Tree(@requirements(none)), @entries()) }
+
+fn World.expect_best_plan(self) {
+  result = @plan()
+  expect result.targets.map(it => (it.name, it.depth))
+    == @audit().standings.map(it => (it.name, it.depth))
+  targets = result.targets.sorted_by(it => it.name)
+  logged = all_areas().map(at => targets[at].to_work.sub(@subareas_to_work(at, result)))
+  expect logged.all(hours => not hours.is_negative())
+  expect @qualifies_after(logged)
+  expect result.total == @subareas_to_work(none, result)
+  expect result.total == @fewest_hours(all_areas())
+  expect result.total.is_zero() == @audit().qualifies()
+
+  // If any hours could move up to the area above, then so could this sliver of them.
+  for at, area in @areas {
+    parent = area.parent else continue
+    if logged[at].is_zero() { continue }
+    sliver = logged[at].mul(Fraction(1, 1_000_000))
+    var moved = copy logged
+    moved[at] = moved[at].sub(sliver)
+    moved[parent] = moved[parent].add(sliver)
+    expect not @qualifies_after(moved)
+  }
+}
+
+fn World.subareas_to_work(self, parent: Int?, result: Plan) -> Fraction {
+  names = @requirements(parent).map(it => it.name)
+  total(result.targets.filter(it => names.has(it.name)), it => it.to_work)
+}
+
+test "a plan qualifies the trainee in the fewest hours, and none could move up" (seed: Int) {
+  World(seed, steps_per_hour: each(1, 1_000_000)).expect_best_plan()
+}
+
+test "the same holds for plans in worlds where whole hours can't fill the most" {
+  for seed in [12871, 15942, 21590] { World(seed).expect_best_plan() }
+}
+
+test "the order of the log changes nothing in the plan" (seed: Int) {
+  world = World(seed)
+  var log = world.entries(), rng = random.new(seed)
+  rng.shuffle(edit log)
+  expect plan(Tree(world.requirements(none)), log) == world.plan()
 }

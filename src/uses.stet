@@ -44,6 +44,12 @@ pub fn Layout.area_prices(self, prices: [Fraction]) -> List<Price> {
   })
 }
 
+// Returns what a new hour that's logged under this area counts toward. It could go to an exclusive
+// area further up instead, but then it would do as much if it were logged further up too.
+pub fn use_of_new_hour(tree: Tree, under: Size) -> List<Size> {
+  tree.with_ancestors([under]).filter(at => tree.is_open(at, tree.areas[under].owner))
+}
+
 // The part of the tree that an entry's hours can reach. An hour goes to one of its exclusive areas
 // or to none, which is the last choice, so that it loses a tie.
 pub type Reach { roots: List<Branch>, choices: List<Size?> }

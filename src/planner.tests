@@ -1,0 +1,47 @@
+import ./auditor { Entry, Hours, Requirement }
+
+fn area(name: Str, hours: Hours, take subareas: List<Requirement> = []) -> Requirement {
+  Requirement { name, hours, subareas }
+}
+
+fn exclusive(name: Str, hours: Hours, take subareas: List<Requirement> = []) -> Requirement {
+  Requirement { name, hours, subareas, exclusive: true }
+}
+
+fn worked(id: Str, hours: Hours, areas: Str) -> Entry {
+  Entry { id, hours, areas: areas.words().map(name => "{name}"), signed: true, prior: false }
+}
+
+fn to_work(requirements: [Requirement], log: [Entry]) -> Text {
+  auditor.plan(Tree(requirements), log).targets.map(it => "{it.name} {it.to_work}").join(", ")
+}
+
+test "hours that could be worked anywhere in an area aren't put in a subarea" {
+  requirements = [area("top", 20, [area("mid", 9, [area("a", 2)]), area("b", 3)])]
+  expect to_work(requirements, []) == "top 20, mid 9, a 2, b 3"
+  expect to_work(requirements, [worked("1", 4, "a b")]) == "top 16, mid 5, a 0, b 0"
+}
+
+test "a flexible entry goes where new work would be less free" {
+  requirements = [area("top", 0, [exclusive("a", 8)]), exclusive("b", 8)]
+  expect to_work(requirements, [worked("1", 8, "a b")]) == "top 0, a 0, b 8"
+}
+
+// The entry fills a or b. If it fills a, the new hours are all at the top level, but there are
+// twice as many, since both top and b still need some.
+test "freedom never adds an hour, however low the base cost starts" {
+  tree = Tree([area("top", 16, [area("mid", 0, [exclusive("a", 8)])]), exclusive("b", 8)])
+  log = work_log.resolve(tree, [worked("1", 8, "a b")])
+  work = freest_work(tree, log, Fraction(8), first_base: each(1, 2, 1000))
+  expect work.map(it => "{tree.areas[it.under].name} {it.share.hours}") == ["a 8"]
+}
+
+test "a plan is exact, even where a log couldn't hold its hours" {
+  most: Hours = 9_223_372_036_854.775807
+  expect to_work([exclusive("top", most, [exclusive("a", most)])], [])
+    == "top 18446744073709.551614, a 9223372036854.775807"
+}
+
+test "with no requirements, there's nothing to work" {
+  expect auditor.plan(Tree([]), [worked("1", 8, "")]).total == zero()
+}
