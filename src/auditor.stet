@@ -61,6 +61,7 @@ pub data Target {
   name: Text,
   depth: Size,
   to_work: Fraction,  // The part that isn't in its subareas is logged under the requirement itself.
+  at_least: Fraction,  // The fewest that would do, however much is worked elsewhere.
 }
 
 pub fn audit(tree: Tree, log: [Entry]) -> Audit fails LogError {

@@ -362,6 +362,11 @@ fn World.expect_best_plan(self) {
   expect result.total == @fewest_hours(all_areas())
   expect result.total.is_zero() == @audit().qualifies()
 
+  for at, target in targets {
+    expect target.at_least == @fewest_hours(all_areas().filter(inner => @chain(inner).has(at)))
+    expect not target.at_least.exceeds(target.to_work)
+  }
+
   // If any hours could move up to the area above, then so could this sliver of them.
   for at, area in @areas {
     parent = area.parent else continue

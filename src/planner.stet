@@ -14,13 +14,14 @@ pub data Work { under: Size, share: Share }
 pub fn plan(tree: Tree, log: [Resolved]) -> Plan {
   total = fewest_hours(tree, log, 0, tree.areas.size)
   work = freest_work(tree, log, total)
-  targets = List.filled_by(tree.areas.size, at => Target {
-    name: tree.areas[at].name,
-    depth: tree.areas[at].depth,
-    to_work: hours_within(work, at, tree.areas[at].end),
-  })
+  Plan { targets: List.filled_by(tree.areas.size, at => target(tree, log, work, at)), total }
+}
 
-  Plan { targets, total }
+fn target(tree: Tree, log: [Resolved], work: [Work], at: Size) -> Target {
+  area = tree.areas[at]
+  to_work = hours_within(work, at, area.end)
+  at_least = if to_work.is_zero() { zero() } else { fewest_hours(tree, log, at, area.end) }
+  Target { name: area.name, depth: area.depth, to_work, at_least }
 }
 
 // Returns the fewest new hours under these areas that would do, with any number under the others.

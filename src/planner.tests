@@ -36,6 +36,12 @@ test "freedom never adds an hour, however low the base cost starts" {
   expect work.map(it => "{tree.areas[it.under].name} {it.share.hours}") == ["a 8"]
 }
 
+test "hours that could go in either of two subareas can't be avoided in their area" {
+  tree = Tree([area("top", 0, [exclusive("a", 8), exclusive("b", 8)])])
+  expect auditor.plan(tree, [worked("1", 5, "a b")]).targets.map(it => "{it.name} {it.at_least}")
+    == ["top 11", "a 3", "b 3"]
+}
+
 test "a plan is exact, even where a log couldn't hold its hours" {
   most: Hours = 9_223_372_036_854.775807
   expect to_work([exclusive("top", most, [exclusive("a", most)])], [])
