@@ -54,6 +54,7 @@ pub data Share { hours: Fraction, toward: List<Text>, caps: List<Text> }
 pub data Plan {
   targets: List<Target>,  // One for each requirement, in the order that they were written.
   total: Fraction,
+  total_if_signed: Fraction?,  // The total with every entry signed, or none if they all are.
 }
 
 // The new hours in one requirement and everything beneath it.
@@ -130,7 +131,16 @@ fn audit_resolved(tree: Tree, log: [Resolved]) -> Audit {
 }
 
 pub fn plan(tree: Tree, log: [Entry]) -> Plan fails LogError {
-  planner.plan(tree, work_log.resolve(tree, log))
+  entries = work_log.resolve(tree, log).map(it => it.entry)
+  signed = entries.filter(entry => entry.signed)
+  total_if_signed: Fraction? = if signed.size < entries.size {
+    planner.total(tree, entries.map(entry => Entry { ..entry, signed: true }))
+  } else {
+    none
+  }
+
+  total = planner.total(tree, signed)
+  Plan { targets: planner.targets(tree, signed, total), total, total_if_signed }
 }
 
 pub fn Standing.filled(self) -> Fraction {

@@ -398,3 +398,16 @@ test "the order of the log changes nothing in the plan" (seed: Int) {
   rng.shuffle(edit log)
   expect plan(Tree(world.requirements(none)), log) == world.plan()
 }
+
+test "unsigned entries only add the total that signing them would give" (seed: Int) {
+  world = World(seed)
+  all_signed = World { ..world, log: world.log.map(entry => ModelEntry { ..entry, signed: true }) }
+  total_if_signed: Fraction? = if world == all_signed {
+    none
+  } else {
+    all_signed.fewest_hours(all_areas())
+  }
+
+  without = World { ..world, log: world.log.filter(entry => entry.signed) }
+  expect world.plan() == Plan { ..without.plan(), total_if_signed }
+}

@@ -3,7 +3,7 @@
 // Each figure is the answer to one question: if a new hour under each area has a cost, what's the
 // cheapest new work that would qualify the trainee?
 import ./allocation
-import ./auditor { Plan, Share, Target }
+import ./auditor { Entry, Share, Target }
 import ./fraction { Fraction, sum, zero }
 import ./requirements { Tree }
 import ./work_log { Resolved }
@@ -11,13 +11,14 @@ import ./work_log { Resolved }
 // Some new hours, and the position of the area that they're logged under.
 pub data Work { under: Size, share: Share }
 
-pub fn plan(tree: Tree, log: [Resolved]) -> Plan {
-  total = fewest_hours(tree, log, 0, tree.areas.size)
-  work = freest_work(tree, log, total)
-  Plan { targets: List.filled_by(tree.areas.size, at => target(tree, log, work, at)), total }
+pub fn total(tree: Tree, log: [Entry]) -> Fraction { fewest_hours(tree, log, 0, tree.areas.size) }
+
+pub fn targets(tree: Tree, log: [Entry], fewest: Fraction) -> List<Target> {
+  work = freest_work(tree, log, fewest)
+  List.filled_by(tree.areas.size, at => target(tree, log, work, at))
 }
 
-fn target(tree: Tree, log: [Resolved], work: [Work], at: Size) -> Target {
+fn target(tree: Tree, log: [Entry], work: [Work], at: Size) -> Target {
   area = tree.areas[at]
   to_work = hours_within(work, at, area.end)
   at_least = if to_work.is_zero() { zero() } else { fewest_hours(tree, log, at, area.end) }
@@ -25,7 +26,7 @@ fn target(tree: Tree, log: [Resolved], work: [Work], at: Size) -> Target {
 }
 
 // Returns the fewest new hours under these areas that would do, with any number under the others.
-fn fewest_hours(tree: Tree, log: [Resolved], from: Size, to: Size) -> Fraction {
+fn fewest_hours(tree: Tree, log: [Entry], from: Size, to: Size) -> Fraction {
   costs = List.filled_by(tree.areas.size, at => Size(if from <= at < to { 1 } else { 0 }))
   hours_within(cheapest_work(tree, log, costs), from, to)
 }
@@ -34,12 +35,7 @@ fn fewest_hours(tree: Tree, log: [Resolved], from: Size, to: Size) -> Fraction {
 //
 // An hour costs one more for each level down. If its base cost is too low, extra hours near the top
 // are cheaper than fewer further down, so that's raised until the total is the fewest.
-fn freest_work(
-  tree: Tree,
-  log: [Resolved],
-  fewest: Fraction,
-  first_base: Size = 1000,
-) -> List<Work> {
+fn freest_work(tree: Tree, log: [Entry], fewest: Fraction, first_base: Size = 1000) -> List<Work> {
   var base = first_base
   loop {
     work = cheapest_work(tree, log, tree.areas.map(area => Size(base + area.depth)))
@@ -48,8 +44,9 @@ fn freest_work(
   }
 }
 
-fn cheapest_work(tree: Tree, log: [Resolved], costs: [Size]) -> List<Work> {
-  allocated = allocation.allocate(tree, log, costs)
+fn cheapest_work(tree: Tree, log: [Entry], costs: [Size]) -> List<Work> {
+  resolved = log.map(entry => Resolved { entry, named: tree.find_all(entry.areas) })
+  allocated = allocation.allocate(tree, resolved, costs)
   List
     .filled_by(tree.areas.size, under => Work {
       under,

@@ -31,7 +31,7 @@ test "a flexible entry goes where new work would be less free" {
 // twice as many, since both top and b still need some.
 test "freedom never adds an hour, however low the base cost starts" {
   tree = Tree([area("top", 16, [area("mid", 0, [exclusive("a", 8)])]), exclusive("b", 8)])
-  log = work_log.resolve(tree, [worked("1", 8, "a b")])
+  log = [worked("1", 8, "a b")]
   work = freest_work(tree, log, Fraction(8), first_base: each(1, 2, 1000))
   expect work.map(it => "{tree.areas[it.under].name} {it.share.hours}") == ["a 8"]
 }
@@ -46,6 +46,11 @@ test "a plan is exact, even where a log couldn't hold its hours" {
   most: Hours = 9_223_372_036_854.775807
   expect to_work([exclusive("top", most, [exclusive("a", most)])], [])
     == "top 18446744073709.551614, a 9223372036854.775807"
+}
+
+test "an unsigned entry is reported even if it has no hours" {
+  log = [Entry { ..worked("1", 0, "a"), signed: false }]
+  expect auditor.plan(Tree([area("a", 8)]), log).total_if_signed == Fraction(8)
 }
 
 test "with no requirements, there's nothing to work" {
