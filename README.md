@@ -26,8 +26,8 @@ required hours as the caps on prior credit and the exclusive requirements allow.
 
     Filled 215.5 of 240 required hours. Short by 24.5.
 
-It exits with 0 after a report, whether or not the trainee qualifies, with 1 for a mistake in a
-file, with 2 for a wrong argument or a file that can't be read, and with 3 if output was lost.
+It exits with 0 after a report or a plan, whether or not the trainee qualifies, with 1 for a mistake
+in a file, with 2 for a wrong argument or a file that can't be read, and with 3 if output was lost.
 
 **The requirements** are a JSON list. Each has a `name` that no other has, and its `hours`. It may
 also have `subareas`, `"exclusive": true` and a `prior_cap`.
@@ -53,6 +53,34 @@ columns are ignored. Hours, in both files, have up to six decimal places.
     week-3,12,Wiring;Safety,yes,no
     week-4,40,Motors;Safety,no,no
 
+## The plan
+
+"Short by" adds up every level, so it isn't the time that's left. For that, add `--plan`:
+
+    out/audit --plan example/requirements.json example/log.csv
+
+    Requirement  To work  At least
+    Electrical      16.5      16.5
+      Wiring           0         0
+      Motors           0         0
+    Safety             8         8
+
+    Hours still to work: 24.5.
+    If every entry were signed: 0.
+
+The plan is the fewest hours of new work that would qualify the trainee. **It assumes that each new
+hour is signed, isn't prior credit, and is logged under just one requirement,** which may be an area
+or a subarea. Work that's logged under several at once could take fewer hours. The hours already in
+the log may be allocated afresh, so the plan need not match the report's Short column.
+
+- **To work** is the plan's hours in a requirement and everything beneath it. The part that isn't in
+  its subareas may be worked anywhere in it. Hours are only put in a subarea if they wouldn't do in
+  the area above.
+- **At least** is the fewest new hours that have to be worked there, however much is worked
+  elsewhere. Where it's below "To work", other placements would qualify the trainee too, though
+  perhaps with more hours in all.
+- **The last line** is only there if an entry is unsigned. Prior credit stays under its caps.
+
 ## How hours count
 
 - An hour can count toward the areas that its entry names, and those above them, all at once.
@@ -62,7 +90,7 @@ columns are ignored. Hours, in both files, have up to six decimal places.
 - The total that's made as large as possible is the sum of every requirement's filled hours, areas
   and subareas alike. So if any allocation would qualify the trainee, this one does.
 
-NOTES.md has the finer points, and the questions that the specification left open.
+NOTES.md has the finer points.
 
 ## The library
 
@@ -70,10 +98,13 @@ Import src/auditor.stet. example/demo.stet is a whole program that does this:
 
     tree = auditor.Tree(requirements)   // It fails with a TreeError. One tree serves every trainee.
     audit = auditor.audit(tree, log)    // It fails with a LogError.
+    plan = auditor.plan(tree, log)      // It fails just when the audit does.
 
 `audit.standings` has each requirement's `filled()` and `shortfall()`, `audit.outcomes` has each
-entry's `shares`, and `audit.qualifies()` is the verdict. These hours are exact fractions, which print
-as 7.25 or 7 1/3, and have `to_float()`.
+entry's `shares`, and `audit.qualifies()` is the verdict. `plan.targets` has each requirement's
+`to_work` and `at_least`, and the totals are `plan.total` and `plan.total_if_signed`, which is none
+if every entry is signed. These hours are exact fractions, which print as 7.25 or 7 1/3, and have
+`to_float()`.
 
 ## The method
 

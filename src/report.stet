@@ -1,6 +1,6 @@
-// Lays out an audit for people to read.
+// Lays out an audit or a plan for people to read.
 import unicode
-import ./auditor { Audit, Outcome, Standing }
+import ./auditor { Audit, Outcome, Plan, Standing }
 
 pub fn text(audit: Audit) -> Text {
   allocation = format_table(
@@ -15,6 +15,23 @@ pub fn text(audit: Audit) -> Text {
   )
   "{allocation}\n{standings}\n{summary(audit)}\n"
 }
+
+pub fn plan_text(plan: Plan) -> Text {
+  targets = format_table(
+    ["Requirement", "To work", "At least"],
+    [:left, :right, :right],
+    plan.targets.map(it => [indented(it.name, it.depth), "{it.to_work}", "{it.at_least}"]),
+  )
+  signatures = if plan.total_if_signed is some(total) {
+    "If every entry were signed: {total}.\n"
+  } else {
+    ""
+  }
+
+  "{targets}\nHours still to work: {plan.total}.\n{signatures}"
+}
+
+fn indented(name: Str, depth: Size) -> Text { "  ".repeat(depth) + name }
 
 fn format_table(
   take headings: List<Text>,
@@ -41,7 +58,7 @@ fn outcome_rows(outcome: Outcome) -> List<List<Text>> {
 
 fn standing_row(standing: Standing) -> List<Text> {
   var row: List<Text> = [
-    "  ".repeat(standing.depth) + standing.name,
+    indented(standing.name, standing.depth),
     "{standing.required}",
     "{standing.counted}",
     "{standing.shortfall()}",
