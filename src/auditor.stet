@@ -224,7 +224,7 @@ internal spec fn Standing.lacks(self, grain: Grain) -> Int {
   max(grain.count(@required) - grain.count(@counted), 0)
 }
 
-fn outcomes(tree: Tree, log: [Resolved], parts: [List<Part>]) -> List<Outcome> {
+internal fn outcomes(tree: Tree, log: [Resolved], parts: [List<Part>]) -> List<Outcome> {
   List.filled_by(log.size, at => Outcome {
     entry: log[at].entry,
     shares: parts[at].map(part => share(tree, part)),

@@ -3,6 +3,9 @@
 // Pay a price from 0 to 1 for each hour that counts toward an area, and charge for each hour of a
 // cap. Then a shortfall is at least the price of all the requirements, less the charge for all of
 // every cap, less what the shares earn. And no hour earns more than it would on its best route.
+//
+// The same goes for a plan. If no new hour earns more than it costs, then new work that leaves no
+// shortfall costs at least that much.
 part proofs/bound
 
 import ./auditor { Entry, Outcome, Share }
@@ -47,6 +50,28 @@ pub fn least_shortfall(tree: Tree, log: [Resolved], proposed: [Price]) -> Fracti
   }
 
   bound
+}
+
+// Returns a cost that no new work can get below and still qualify the trainee, given the cost of an
+// hour under each area. Prices that are unsound only show that it's at least zero.
+pub fn least_cost(tree: Tree, log: [Resolved], costs: [Size], prices: [Price]) -> Fraction {
+  require costs.size == tree.areas.size, prices.size == tree.areas.size
+
+  if not are_sound(tree, costs, prices) { return zero() }
+  price_of_tree(tree, prices).sub(most_earned(tree, log, prices))
+}
+
+fn are_sound(tree: Tree, costs: [Size], prices: [Price]) -> Bool {
+  for at, area in tree.areas {
+    price = prices[at]
+    if price.reward.is_negative() or price.charge.is_negative() { return false }
+    if area.prior_cap is none and price.charge.is_positive() { return false }
+    if best_rate(tree, work_log.new_entry(area.name), prices).exceeds(Fraction(costs[at])) {
+      return false
+    }
+  }
+
+  true
 }
 
 fn clamp(tree: Tree, proposed: [Price]) -> List<Price> {

@@ -1,26 +1,33 @@
 // Works out how many hours are still to be worked, and where.
 //
 // Each figure is the answer to one question: if a new hour under each area has a cost, what's the
-// cheapest new work that would qualify the trainee?
+// cheapest new work that would qualify the trainee? As with an audit, the solver proposes that
+// work, and checks that don't trust it show that it's enough, and that nothing cheaper is.
 import ./allocation
-import ./auditor { Entry, Share, Target }
+import ./auditor { Entry, Outcome, Share, Target }
+import ./bound
 import ./fraction { Fraction, sum, zero }
 import ./requirements { Tree }
+import ./tally
+import ./verify
 import ./work_log { Resolved }
 
 // Some new hours, and the position of the area that they're logged under.
 pub data Work { under: Size, share: Share }
 
+// A way to qualify: an allocation of the log, and new work for all that it leaves short.
+pub data Scheme { outcomes: List<Outcome>, work: List<Work> }
+
 pub fn total(tree: Tree, log: [Entry]) -> Fraction { fewest_hours(tree, log, 0, tree.areas.size) }
 
 pub fn targets(tree: Tree, log: [Entry], fewest: Fraction) -> List<Target> {
-  work = freest_work(tree, log, fewest)
-  List.filled_by(tree.areas.size, at => target(tree, log, work, at))
+  scheme = freest_scheme(tree, log, fewest)
+  List.filled_by(tree.areas.size, at => target(tree, log, scheme, at))
 }
 
-fn target(tree: Tree, log: [Entry], work: [Work], at: Size) -> Target {
+fn target(tree: Tree, log: [Entry], scheme: Scheme, at: Size) -> Target {
   area = tree.areas[at]
-  to_work = hours_within(work, at, area.end)
+  to_work = hours_within(scheme.work, at, area.end)
   at_least = if to_work.is_zero() { zero() } else { fewest_hours(tree, log, at, area.end) }
   Target { name: area.name, depth: area.depth, to_work, at_least }
 }
@@ -28,31 +35,47 @@ fn target(tree: Tree, log: [Entry], work: [Work], at: Size) -> Target {
 // Returns the fewest new hours under these areas that would do, with any number under the others.
 fn fewest_hours(tree: Tree, log: [Entry], from: Size, to: Size) -> Fraction {
   costs = List.filled_by(tree.areas.size, at => Size(if from <= at < to { 1 } else { 0 }))
-  hours_within(cheapest_work(tree, log, costs), from, to)
+  cheapest(tree, log, costs).cost
 }
 
 // Of the ways to qualify in the fewest hours, returns one whose hours are highest in the tree.
 //
 // An hour costs one more for each level down. If its base cost is too low, extra hours near the top
 // are cheaper than fewer further down, so that's raised until the total is the fewest.
-fn freest_work(tree: Tree, log: [Entry], fewest: Fraction, first_base: Size = 1000) -> List<Work> {
+fn freest_scheme(tree: Tree, log: [Entry], fewest: Fraction, first_base: Size = 1000) -> Scheme {
   var base = first_base
   loop {
-    work = cheapest_work(tree, log, tree.areas.map(area => Size(base + area.depth)))
-    if hours_within(work, 0, tree.areas.size) == fewest { return work }
+    scheme = cheapest(tree, log, tree.areas.map(area => Size(base + area.depth))).scheme
+    if hours_within(scheme.work, 0, tree.areas.size) == fewest { return scheme }
     base *= 10
   }
 }
 
-fn cheapest_work(tree: Tree, log: [Entry], costs: [Size]) -> List<Work> {
+type Cheapest { scheme: Scheme, cost: Fraction }
+
+fn cheapest(tree: Tree, log: [Entry], costs: [Size]) -> Cheapest {
   resolved = log.map(entry => Resolved { entry, named: tree.find_all(entry.areas) })
   allocated = allocation.allocate(tree, resolved, costs)
-  List
+  found = tally.add_up(tree, auditor.outcomes(tree, resolved, allocated.parts))
+  work = List
     .filled_by(tree.areas.size, under => Work {
       under,
       share: auditor.share(tree, allocated.new_work[under]),
     })
     .filter(it => it.share.hours.is_positive())
+
+  if not verify.is_enough(tree, found, work) {
+    panic("the plan isn't shown to qualify the trainee")
+  }
+
+  cost = bound.least_cost(tree, resolved, costs, allocated.prices)
+  if cost_of(work, costs) != cost { panic("the plan isn't shown to be the best") }
+
+  Cheapest { scheme: Scheme { outcomes: found.outcomes, work }, cost }
+}
+
+fn cost_of(work: [Work], costs: [Size]) -> Fraction {
+  sum(work.map(it => it.share.hours.mul(Fraction(costs[it.under]))))
 }
 
 fn hours_within(work: [Work], from: Size, to: Size) -> Fraction {

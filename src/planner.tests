@@ -32,7 +32,7 @@ test "a flexible entry goes where new work would be less free" {
 test "freedom never adds an hour, however low the base cost starts" {
   tree = Tree([area("top", 16, [area("mid", 0, [exclusive("a", 8)])]), exclusive("b", 8)])
   log = [worked("1", 8, "a b")]
-  work = freest_work(tree, log, Fraction(8), first_base: each(1, 2, 1000))
+  work = freest_scheme(tree, log, Fraction(8), first_base: each(1, 2, 1000)).work
   expect work.map(it => "{tree.areas[it.under].name} {it.share.hours}") == ["a 8"]
 }
 
@@ -55,4 +55,31 @@ test "an unsigned entry is reported even if it has no hours" {
 
 test "with no requirements, there's nothing to work" {
   expect auditor.plan(Tree([]), [worked("1", 8, "")]).total == zero()
+}
+
+data DrawnArea { hours: Hours, exclusive: Bool, prior_cap: Hours? }
+data DrawnEntry { hours: Hours, names: [Bool; 4], signed: Bool, prior: Bool }
+
+// A plan checks itself, so what could go wrong at these sizes is a panic.
+test "hours of any size are planned" (areas: [DrawnArea; 4], drawn: List<DrawnEntry>) {
+  written = List.filled_by(4, at => Requirement {
+    name: "{at}",
+    hours: areas[at].hours,
+    exclusive: areas[at].exclusive,
+    prior_cap: areas[at].prior_cap,
+  })
+
+  tree = Tree([Requirement { ..written[0], subareas: [written[1], written[2]] }, written[3]])
+  log = List.filled_by(drawn.size, id => Entry {
+    id: "{id}",
+    hours: drawn[id].hours,
+    areas: [0, 1, 2, 3].filter(at => drawn[id].names[at]).map(at => "{at}"),
+    signed: drawn[id].signed,
+    prior: drawn[id].prior,
+  })
+
+  result = auditor.plan(tree, log)
+  audit = auditor.audit(tree, log)
+  expect result.total.is_zero() == audit.qualifies() and not result.total.exceeds(audit.shortfall())
+  expect result.total_if_signed is not some(if_signed) or not if_signed.exceeds(result.total)
 }

@@ -1,6 +1,7 @@
-// Checks a finished audit without trusting the solver. Every audit passes through here.
+// Checks a finished audit or plan without trusting the solver. Every one passes through here.
 import ./auditor { Audit, Outcome, Share }
-import ./fraction { Grain }
+import ./fraction { Fraction, Grain, sum, zero }
+import ./planner { Work }
 import ./requirements { Tree, measures_hours }
 import ./rules
 import ./work_log { Entry }
@@ -16,6 +17,24 @@ pub fn is_lawful(tree: Tree, audit: Audit) -> Bool {
 
   audit.outcomes.all(outcome => is_lawful_outcome(tree, outcome))
     and audit.standings.all(it => it.prior_cap is not some(cap) or not it.cap_used.exceeds(cap))
+}
+
+// Returns true if the audit and the new work keep the rules, and together meet every requirement.
+pub fn is_enough(tree: Tree, audit: Audit, work: [Work]) -> Bool {
+  is_lawful(tree, audit)
+    and work.all(it => is_lawful_work(tree, it))
+    and audit.standings.all(
+      it => not it.required.exceeds(it.counted.add(hours_toward(work, it.name)))
+    )
+}
+
+fn is_lawful_work(tree: Tree, work: Work) -> Bool {
+  work.share.caps.is_empty()
+    and is_lawful_share(tree, work_log.new_entry(tree.areas[work.under].name), work.share)
+}
+
+fn hours_toward(work: [Work], name: Text) -> Fraction {
+  sum(work.map(it => if it.share.toward.has(name) { it.share.hours } else { zero() }))
 }
 
 fn is_lawful_outcome(tree: Tree, outcome: Outcome) -> Bool {

@@ -1,4 +1,5 @@
 import ./auditor { Fraction, Requirement, Standing }
+import ./tally
 
 fn tree() -> Tree {
   wiring = Requirement { name: "wiring", hours: 8, prior_cap: 3 }
@@ -53,4 +54,14 @@ test "a cap can be reached but not passed" {
   }
 
   expect is_lawful(tree(), Audit { standings: [standing], outcomes: [] }) == (used == 3)
+}
+
+test "new work has to keep the rules, and to make up all that's short" {
+  audit = tally.add_up(tree(), [Outcome { entry: entry(), shares: [share(8, ["plumbing"])] }])
+  expect is_enough(tree(), audit, [Work { under: 1, share: share(8, ["electrical", "wiring"]) }])
+  expect not is_enough(tree(), audit, [Work { under: 1, share: share(7, ["wiring"]) }])
+  expect not is_enough(tree(), audit, [Work { under: each(0, 2), share: share(8, ["wiring"]) }])
+
+  too_much = tally.add_up(tree(), [Outcome { entry: entry(), shares: [share(11, ["plumbing"])] }])
+  expect not is_enough(tree(), too_much, [Work { under: 1, share: share(8, ["wiring"]) }])
 }

@@ -9,6 +9,12 @@ pub data Entry {
   prior: Bool,
 }
 
+// Returns the kind of entry that a plan asks for. Its hours are left to the plan, which may need
+// more places than an entry has.
+pub fn new_entry(area: Text) -> Entry {
+  Entry { id: "new", hours: 0, areas: [area], signed: true, prior: false }
+}
+
 pub type LogError = blank_id | repeated_id(Text) | unknown_area(id: Text, area: Text)
 
 pub LogError is Shown {
