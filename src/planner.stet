@@ -54,7 +54,9 @@ fn freest_scheme(tree: Tree, log: [Entry], fewest: Fraction, first_base: Size = 
 type Cheapest { scheme: Scheme, cost: Fraction }
 
 fn cheapest(tree: Tree, log: [Entry], costs: [Size]) -> Cheapest {
-  resolved = log.map(entry => Resolved { entry, named: tree.find_all(entry.areas) })
+  // Where new work is free, the log has nothing to save. Leaving those areas out makes many entries
+  // alike, and so much quicker to allocate.
+  resolved = log.map(entry => Resolved { entry, named: tree.find_all(entry.areas).filter(at => costs[at] > 0) })
   allocated = allocation.allocate(tree, resolved, costs)
   found = tally.add_up(tree, auditor.outcomes(tree, resolved, allocated.parts))
   work = List
