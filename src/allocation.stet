@@ -1,4 +1,5 @@
 // Decides where each entry's hours go.
+import random
 import ./bound { Price }
 import ./fraction { Fraction }
 import ./requirements { Tree, exact }
@@ -25,7 +26,15 @@ pub fn allocate(tree: Tree, log: [Resolved], costs: [Size] = []) -> Allocation {
     cost: Fraction(costs[at]),
   })
 
-  pools = pool_signed_entries(tree, layout, log)
+  var pools = pool_signed_entries(tree, layout, log)
+
+  // In sorted order, the pools that could help sit together, and the solver passes all the others
+  // between one step and the next. An audit keeps that order, since it settles the report's ties.
+  if not costs.is_empty() {
+    var rng = random.new(0)
+    rng.shuffle(edit pools)
+  }
+
   solution = simplex.solve(
     layout.rows,
     pools.map(pool => pool.hours),
