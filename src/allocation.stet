@@ -20,6 +20,7 @@ pub data Allocation {
 // Without `costs`, this fills as much as it can. Given the cost of a new hour under each area, it
 // fills everything, with the cheapest new work.
 pub fn allocate(tree: Tree, log: [Resolved], costs: [Size] = []) -> Allocation {
+  is_plan = not costs.is_empty()
   layout = Layout(tree)
   purchases = List.filled_by(costs.size, at => Purchase {
     rows: uses.use_of_new_hour(tree, at),
@@ -30,7 +31,7 @@ pub fn allocate(tree: Tree, log: [Resolved], costs: [Size] = []) -> Allocation {
 
   // In sorted order, the pools that could help sit together, and the solver passes all the others
   // between one step and the next. An audit keeps that order, since it settles the report's ties.
-  if not costs.is_empty() {
+  if is_plan {
     var rng = random.new(0)
     rng.shuffle(edit pools)
   }
@@ -39,7 +40,7 @@ pub fn allocate(tree: Tree, log: [Resolved], costs: [Size] = []) -> Allocation {
     layout.rows,
     pools.map(pool => pool.hours),
     purchases,
-    (pool, prices) => pools[pool].reach.best_use(tree, prices),
+    (pool, prices) => pools[pool].reach.best_use(tree, prices, skip_unpaid: is_plan),
   )
 
   var parts = List.filled(log.size, List<Part>())

@@ -56,7 +56,11 @@ type Cheapest { scheme: Scheme, cost: Fraction }
 fn cheapest(tree: Tree, log: [Entry], costs: [Size]) -> Cheapest {
   // Where new work is free, the log has nothing to save. Leaving those areas out makes many entries
   // alike, and so much quicker to allocate.
-  resolved = log.map(entry => Resolved { entry, named: tree.find_all(entry.areas).filter(at => costs[at] > 0) })
+  resolved = log.map(entry => Resolved {
+    entry,
+    named: tree.find_all(entry.areas).filter(at => costs[at] > 0),
+  })
+
   allocated = allocation.allocate(tree, resolved, costs)
   found = tally.add_up(tree, auditor.outcomes(tree, resolved, allocated.parts))
   work = List

@@ -81,14 +81,32 @@ pub fn Reach.new(tree: Tree, layout: Layout, named: [Size], is_prior: Bool) -> R
 }
 
 // Returns the use that's worth the most at these prices, of which no demand's may be negative.
-pub fn Reach.best_use(self, tree: Tree, prices: [Fraction]) -> List<Size> {
+//
+// An exclusive area that pays nothing can at best tie with a choice above it, or with none.
+// Skipping those is quicker, but the use may then leave out a full area, which a report would show.
+pub fn Reach.best_use(
+  self,
+  tree: Tree,
+  prices: [Fraction],
+  skip_unpaid: Bool = false,
+) -> List<Size> {
   var best = Offer {}
   for chosen in @choices {
+    if skip_unpaid and chosen is some(area) and not pays(tree, area, prices) { continue }
     offer = combine(@roots, true, tree, chosen, prices)
     if offer.worth.exceeds(best.worth) { best = offer }
   }
 
   best.rows
+}
+
+// Returns true if an exclusive area has a price, or any ordinary part of it does.
+fn pays(tree: Tree, owner: Size, prices: [Fraction]) -> Bool {
+  for at in owner..tree.areas[owner].end {
+    if prices[at].is_positive() and tree.areas[at].owner == owner { return true }
+  }
+
+  false
 }
 
 // Returns the best offer that passes through this branch's area.
