@@ -10,6 +10,7 @@ part proofs/bound
 
 import ./auditor { Entry, Outcome, Share }
 import ./fraction { Fraction, Grain, one, zero }
+import ./planner { Scheme, Work }
 import ./requirements { Tree, exact, in_grains }
 import ./route { Route, Stop }
 import ./rules
@@ -32,7 +33,7 @@ pub fn least_shortfall(tree: Tree, log: [Resolved], proposed: [Price]) -> Fracti
 
   prices = clamp(tree, proposed)
   spec coin = fraction.common_grain(prices.map(it => it.reward) + prices.map(it => it.charge))
-  prove are_valid(tree, prices, coin)
+  prove are_valid(tree, prices, coin) and are_at_most_one(prices, coin)
 
   bound = price_of_tree(tree, prices).sub(most_earned(tree, log, prices))
   prove every grain: Grain {
@@ -56,22 +57,79 @@ pub fn least_shortfall(tree: Tree, log: [Resolved], proposed: [Price]) -> Fracti
 // hour under each area. Prices that are unsound only show that it's at least zero.
 pub fn least_cost(tree: Tree, log: [Resolved], costs: [Size], prices: [Price]) -> Fraction {
   require costs.size == tree.areas.size, prices.size == tree.areas.size
-
-  if not are_sound(tree, costs, prices) { return zero() }
-  price_of_tree(tree, prices).sub(most_earned(tree, log, prices))
-}
-
-fn are_sound(tree: Tree, costs: [Size], prices: [Price]) -> Bool {
-  for at, area in tree.areas {
-    price = prices[at]
-    if price.reward.is_negative() or price.charge.is_negative() { return false }
-    if area.prior_cap is none and price.charge.is_positive() { return false }
-    if best_rate(tree, work_log.new_entry(area.name), prices).exceeds(Fraction(costs[at])) {
-      return false
+  claim every grain: Grain {
+    every scheme: Scheme {
+      if rules.is_enough(tree, log.map(it => it.entry), scheme, grain) and grain.measures(result) {
+        grain.count(result) <= rules.weighed(scheme.work, costs, grain)
+      }
     }
   }
 
+  if not are_sound(tree, costs, prices) { return zero() }
+  spec coin = fraction.common_grain(prices.map(it => it.reward) + prices.map(it => it.charge))
+  prove every price in prices { coin.measures(price.reward) and coin.measures(price.charge) }
+  prove are_valid(tree, prices, coin) and are_covered(tree, costs, prices, coin)
+
+  bound = price_of_tree(tree, prices).sub(most_earned(tree, log, prices))
+  prove every grain: Grain {
+    every scheme: Scheme {
+      if rules.is_enough(tree, log.map(it => it.entry), scheme, grain) and grain.measures(bound) {
+        grain.count(bound) <= rules.weighed(scheme.work, costs, grain)
+      }
+    }
+  } by {
+    cost_is_at_least(tree, log.map(it => it.entry), scheme, costs, prices, grain, coin)
+    fraction.finer_measures(grain, coin, bound)
+    prove grain.times(coin).count(bound)
+      <= owed(tree, prices, grain, coin) - earned(tree, scheme.outcomes, prices, grain, coin)
+  }
+
+  bound
+}
+
+fn are_sound(tree: Tree, costs: [Size], prices: [Price]) -> Bool {
+  proved require costs.size == tree.areas.size, prices.size == tree.areas.size
+  claim every coin: Grain {
+    if result
+        and every price in prices { coin.measures(price.reward) and coin.measures(price.charge) } {
+      are_valid(tree, prices, coin) and are_covered(tree, costs, prices, coin)
+    }
+  }
+
+  for at, area in tree.areas {
+    invariant every coin: Grain {
+      every i in 0..at {
+        if coin.measures(prices[i].reward) and coin.measures(prices[i].charge) {
+          is_valid(prices[i], tree.areas[i], coin)
+        }
+      }
+    }
+
+    invariant every coin: Grain {
+      every i in 0..at {
+        if are_valid(tree, prices, coin) { earns_at_most(tree, i, costs[i], prices, coin) }
+      }
+    }
+
+    price = prices[at]
+    if price.reward.is_negative() or price.charge.is_negative() { return false }
+    if area.prior_cap is none and price.charge.is_positive() { return false }
+    if not is_worth_at_most(tree, at, costs[at], prices) { return false }
+  }
+
   true
+}
+
+// Returns true if no new hour under this area earns more than its cost.
+fn is_worth_at_most(tree: Tree, under: Size, cost: Size, prices: [Price]) -> Bool {
+  proved require under < tree.areas.size
+  claim every coin: Grain {
+    if result and are_valid(tree, prices, coin) { earns_at_most(tree, under, cost, prices, coin) }
+  }
+
+  entry = work_log.new_entry(tree.areas[under].name)
+  prove every share: Share { rules.is_way_in(tree, entry, share, under) }
+  not best_rate(tree, entry, prices).exceeds(fraction.whole(cost))
 }
 
 fn clamp(tree: Tree, proposed: [Price]) -> List<Price> {
@@ -79,7 +137,7 @@ fn clamp(tree: Tree, proposed: [Price]) -> List<Price> {
   claim every coin: Grain {
     every at, price in result {
       if coin.measures(price.reward) and coin.measures(price.charge) {
-        is_valid(price, tree.areas[at], coin)
+        is_valid(price, tree.areas[at], coin) and coin.count(price.reward) <= coin.per_unit
       }
     }
   }
@@ -90,7 +148,7 @@ fn clamp(tree: Tree, proposed: [Price]) -> List<Price> {
 fn clamp_one(price: Price, area: requirements.Area) -> Price {
   claim every coin: Grain {
     if coin.measures(result.reward) and coin.measures(result.charge) {
-      is_valid(result, area, coin)
+      is_valid(result, area, coin) and coin.count(result.reward) <= coin.per_unit
     }
   }
 

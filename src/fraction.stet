@@ -82,6 +82,14 @@ pub fn one() -> Fraction {
   Fraction { form: :small(1, 1) }
 }
 
+pub fn whole(number: Int) -> Fraction {
+  claim every grain: Grain { grain.gives(result, number * grain.per_unit) } by {
+    count_from_ratio(grain, result, number * grain.per_unit)
+  }
+
+  Fraction(number)
+}
+
 pub fn total<T: Any>(items: [T], amount: fn(T) -> Fraction) -> Fraction {
   var so_far = zero()
   for item in items { so_far = so_far.add(amount(item)) }
@@ -212,6 +220,16 @@ pub fn Fraction.mul(self, other: Fraction) -> Fraction {
   x = @widen()
   y = other.widen()
   reduce_large(x.numerator.mul(y.numerator), x.denominator.mul(y.denominator))
+}
+
+pub fn Fraction.times(self, number: Int) -> Fraction {
+  claim every grain: Grain {
+    if grain.measures(self) { grain.gives(result, grain.count(self) * number) }
+  } by {
+    prove grain.times(Grain { per_unit: 1 }) == grain
+  }
+
+  @mul(whole(number))
 }
 
 pub fn Fraction.div(self, divisor: Fraction) -> Fraction {

@@ -6,8 +6,9 @@
 import ./allocation
 import ./auditor { Entry, Outcome, Share, Target }
 import ./bound
-import ./fraction { Fraction, sum, zero }
+import ./fraction { Fraction, Grain, sum, zero }
 import ./requirements { Tree }
+import ./rules
 import ./tally
 import ./verify
 import ./work_log { Resolved }
@@ -54,6 +55,21 @@ fn freest_scheme(tree: Tree, log: [Entry], fewest: Fraction, first_base: Size = 
 type Cheapest { scheme: Scheme, cost: Fraction }
 
 fn cheapest(tree: Tree, log: [Entry], costs: [Size]) -> Cheapest {
+  claim every grain: Grain {
+    if rules.measures_scheme(grain, tree, result.scheme) {
+      rules.is_enough(tree, log, result.scheme, grain)
+        and grain.gives(result.cost, rules.weighed(result.scheme.work, costs, grain))
+    }
+  }
+
+  claim every grain: Grain {
+    every other: Scheme {
+      if rules.is_enough(tree, log, other, grain) and grain.measures(result.cost) {
+        grain.count(result.cost) <= rules.weighed(other.work, costs, grain)
+      }
+    }
+  }
+
   // Where new work is free, the log has nothing to save. Leaving those areas out makes many entries
   // alike, and so much quicker to allocate.
   resolved = log.map(entry => Resolved {
@@ -81,7 +97,11 @@ fn cheapest(tree: Tree, log: [Entry], costs: [Size]) -> Cheapest {
 }
 
 fn cost_of(work: [Work], costs: [Size]) -> Fraction {
-  sum(work.map(it => it.share.hours.mul(Fraction(costs[it.under]))))
+  claim every grain: Grain {
+    if rules.measures_work(grain, work) { grain.gives(result, rules.weighed(work, costs, grain)) }
+  }
+
+  sum(work.map(it => it.share.hours.times(costs[it.under])))
 }
 
 fn hours_within(work: [Work], from: Size, to: Size) -> Fraction {

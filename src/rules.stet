@@ -2,6 +2,7 @@
 // no code with the solver or the checks. Hours are counted in grains, as fraction.stet explains.
 import ./auditor { Audit, Entry, Outcome, Share }
 import ./fraction { Grain }
+import ./planner { Scheme, Work }
 import ./requirements { Tree, in_grains, measures_hours }
 
 // Returns true if no lawful allocation of the same entries leaves less of a shortfall.
@@ -118,6 +119,51 @@ pub spec fn cap_used(outcomes: [Outcome], name: Text, grain: Grain) -> Int {
 
 pub spec fn if_named(names: [Text], name: Text, amount: Int) -> Int {
   if names.has(name) { amount } else { 0 }
+}
+
+// Returns true if the scheme keeps the rules, and gives every requirement all of its hours.
+pub spec fn is_enough(tree: Tree, log: [Entry], scheme: Scheme, grain: Grain) -> Bool {
+  is_allocation(tree, log, scheme.outcomes, grain)
+    and (every work in scheme.work { is_lawful_work(tree, work, grain) })
+    and every area in tree.areas {
+      counted(scheme.outcomes, area.name, grain) + worked_toward(scheme.work, area.name, grain)
+        >= grain.count(area.required)
+    }
+}
+
+// A new hour only counts toward the area that it's logged under and those above it, and uses no
+// cap.
+pub spec fn is_lawful_work(tree: Tree, work: Work, grain: Grain) -> Bool {
+  work.under < tree.areas.size
+    and grain.measures(work.share.hours)
+    and grain.count(work.share.hours) >= 0
+    and work.share.caps.is_empty()
+    and keeps_exclusives_apart(tree, work.share)
+    and every at, area in tree.areas {
+      if work.share.toward.has(area.name) { tree.covers(at, work.under) }
+    }
+}
+
+pub spec fn worked_toward(work: [Work], name: Text, grain: Grain) -> Int {
+  work.sum(it => if_named(it.share.toward, name, grain.count(it.share.hours)))
+}
+
+// The new hours that are logged under the areas from one position up to another.
+pub spec fn worked_within(work: [Work], from: Int, to: Int, grain: Grain) -> Int {
+  work.sum(it => if from <= it.under < to { grain.count(it.share.hours) } else { 0 })
+}
+
+// The new hours, each multiplied by the weight of the area that it's logged under.
+pub spec fn weighed(work: [Work], weights: [Size], grain: Grain) -> Int {
+  work.sum(it => grain.count(it.share.hours) * (weights.get(it.under) else 0))
+}
+
+pub spec fn measures_scheme(grain: Grain, tree: Tree, scheme: Scheme) -> Bool {
+  measures(grain, tree, scheme.outcomes) and measures_work(grain, scheme.work)
+}
+
+pub spec fn measures_work(grain: Grain, work: [Work]) -> Bool {
+  every it in work { grain.measures(it.share.hours) }
 }
 
 // Returns true if every amount in the tree, the log and the shares is a whole number of grains.

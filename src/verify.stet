@@ -21,6 +21,21 @@ pub fn is_lawful(tree: Tree, audit: Audit) -> Bool {
 
 // Returns true if the audit and the new work keep the rules, and together meet every requirement.
 pub fn is_enough(tree: Tree, audit: Audit, work: [Work]) -> Bool {
+  claim every grain: Grain {
+    if result
+        and rules.measures(grain, tree, audit.outcomes)
+        and rules.measures_work(grain, work)
+        and rules.adds_up(tree, audit, grain) {
+      rules.is_lawful(tree, audit.outcomes, grain)
+        and (every it in work { rules.is_lawful_work(tree, it, grain) })
+        and every area in tree.areas {
+          rules.counted(audit.outcomes, area.name, grain)
+              + rules.worked_toward(work, area.name, grain)
+            >= grain.count(area.required)
+        }
+    }
+  }
+
   is_lawful(tree, audit)
     and work.all(it => is_lawful_work(tree, it))
     and audit.standings.all(
@@ -29,11 +44,21 @@ pub fn is_enough(tree: Tree, audit: Audit, work: [Work]) -> Bool {
 }
 
 fn is_lawful_work(tree: Tree, work: Work) -> Bool {
+  claim every grain: Grain {
+    if result and grain.measures(work.share.hours) { rules.is_lawful_work(tree, work, grain) }
+  }
+
   work.share.caps.is_empty()
     and is_lawful_share(tree, work_log.new_entry(tree.areas[work.under].name), work.share)
 }
 
 fn hours_toward(work: [Work], name: Text) -> Fraction {
+  claim every grain: Grain {
+    if rules.measures_work(grain, work) {
+      grain.gives(result, rules.worked_toward(work, name, grain))
+    }
+  }
+
   sum(work.map(it => if it.share.toward.has(name) { it.share.hours } else { zero() }))
 }
 

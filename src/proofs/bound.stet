@@ -5,7 +5,7 @@ part of bound
 spec fn is_valid(price: Price, area: requirements.Area, coin: Grain) -> Bool {
   coin.measures(price.reward)
     and coin.measures(price.charge)
-    and 0 <= coin.count(price.reward) <= coin.per_unit
+    and 0 <= coin.count(price.reward)
     and 0 <= coin.count(price.charge)
     and (area.prior_cap is not none or coin.count(price.charge) == 0)
 }
@@ -13,6 +13,10 @@ spec fn is_valid(price: Price, area: requirements.Area, coin: Grain) -> Bool {
 spec fn are_valid(tree: Tree, prices: [Price], coin: Grain) -> Bool {
   prices.size == tree.areas.size
     and every at, price in prices { is_valid(price, tree.areas[at], coin) }
+}
+
+spec fn are_at_most_one(prices: [Price], coin: Grain) -> Bool {
+  every price in prices { coin.count(price.reward) <= coin.per_unit }
 }
 
 // The price of so much toward one area, less the charge for so much of its cap.
@@ -88,7 +92,9 @@ proof fn shortfall_is_at_least(
   grain: Grain,
   coin: Grain,
 ) {
-  require are_valid(tree, prices, coin), rules.is_lawful(tree, outcomes, grain)
+  require are_valid(tree, prices, coin),
+    are_at_most_one(prices, coin),
+    rules.is_lawful(tree, outcomes, grain)
   claim owed(tree, prices, grain, coin) - earned(tree, outcomes, prices, grain, coin)
     <= coin.per_unit * rules.shortfall(tree, outcomes, grain)
 
@@ -124,10 +130,97 @@ proof fn area_lacks_at_least(
   coin: Grain,
 ) {
   require are_valid(tree, prices, coin),
+    are_at_most_one(prices, coin),
     rules.is_lawful(tree, outcomes, grain),
     0 <= at < tree.areas.size
   claim owed_at(tree, prices, at, grain, coin) - earned_at(tree, outcomes, prices, at, grain, coin)
     <= coin.per_unit * lacks_at(tree, outcomes, at, grain)
+}
+
+spec fn are_covered(tree: Tree, costs: [Size], prices: [Price], coin: Grain) -> Bool {
+  every under, cost in costs { earns_at_most(tree, under, cost, prices, coin) }
+}
+
+spec fn earns_at_most(tree: Tree, under: Int, cost: Int, prices: [Price], coin: Grain) -> Bool {
+  every share: Share {
+    if rules.keeps_exclusives_apart(tree, share) and every at, area in tree.areas {
+      if share.toward.has(area.name) { tree.covers(at, under) }
+    } {
+      rate(tree, share, prices, coin) <= cost * coin.per_unit
+    }
+  }
+}
+
+// New work has to earn all that the log doesn't, and it costs at least what it earns.
+proof fn cost_is_at_least(
+  tree: Tree,
+  log: [Entry],
+  scheme: Scheme,
+  costs: [Size],
+  prices: [Price],
+  grain: Grain,
+  coin: Grain,
+) {
+  require are_valid(tree, prices, coin), are_covered(tree, costs, prices, coin)
+  require costs.size == tree.areas.size, rules.is_enough(tree, log, scheme, grain)
+  claim owed(tree, prices, grain, coin) - earned(tree, scheme.outcomes, prices, grain, coin)
+    <= coin.per_unit * rules.weighed(scheme.work, costs, grain)
+
+  shares = scheme.work.map(it => it.share)
+  earnings_add_up_by_area(tree, scheme.outcomes, prices, grain, coin)
+  shares_add_up_by_area(tree, shares, prices, grain, coin)
+  prove every at in 0..tree.areas.size {
+    owed_at(tree, prices, at, grain, coin)
+        - earned_at(tree, scheme.outcomes, prices, at, grain, coin)
+      <= earned_by_at(tree, shares, prices, at, grain, coin)
+  } by {
+    work_earns_the_rest(tree, log, scheme, prices, at, grain, coin)
+  }
+
+  work_earns_at_most(tree, scheme.work, costs, prices, grain, coin)
+}
+
+proof fn work_earns_the_rest(
+  tree: Tree,
+  log: [Entry],
+  scheme: Scheme,
+  prices: [Price],
+  at: Int,
+  grain: Grain,
+  coin: Grain,
+) {
+  require are_valid(tree, prices, coin),
+    rules.is_enough(tree, log, scheme, grain),
+    0 <= at < tree.areas.size
+  claim owed_at(tree, prices, at, grain, coin)
+      - earned_at(tree, scheme.outcomes, prices, at, grain, coin)
+    <= earned_by_at(tree, scheme.work.map(it => it.share), prices, at, grain, coin)
+
+  shares = scheme.work.map(it => it.share)
+  name = tree.areas[at].name
+  area_earns_from_shares(tree, shares, prices, at, grain, coin)
+  prove shares.sum(it => rules.if_named(it.caps, name, grain.count(it.hours))) == 0
+  prove shares.sum(it => rules.if_named(it.toward, name, grain.count(it.hours)))
+    == rules.worked_toward(scheme.work, name, grain)
+}
+
+proof fn work_earns_at_most(
+  tree: Tree,
+  work: [Work],
+  costs: [Size],
+  prices: [Price],
+  grain: Grain,
+  coin: Grain,
+) {
+  require costs.size == tree.areas.size, are_covered(tree, costs, prices, coin)
+  require every it in work { rules.is_lawful_work(tree, it, grain) }
+  claim earned_by(tree, work.map(it => it.share), prices, grain, coin)
+    <= coin.per_unit * rules.weighed(work, costs, grain)
+
+  if work.last() is some(last) {
+    work_earns_at_most(tree, work[..work.size - 1], costs, prices, grain, coin)
+    prove rate(tree, last.share, prices, coin) <= costs[last.under] * coin.per_unit
+  }
 }
 
 // What's earned comes to the same whether it's added up share by share or area by area.
