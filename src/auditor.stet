@@ -131,6 +131,35 @@ fn audit_resolved(tree: Tree, log: [Resolved]) -> Audit {
 }
 
 pub fn plan(tree: Tree, log: [Entry]) -> Plan fails LogError {
+  // A plan is refused just when an audit is.
+  claim succeeds == work_log.is_acceptable(tree, log)
+
+  // Working the targets is enough, no fewer hours would do, and only signed entries come into it.
+  claim if succeeds {
+    rules.is_plan(
+      tree,
+      work_log.sort_by_id(log).filter(entry => entry.signed),
+      result.targets,
+      result.total,
+    )
+  }
+
+  // The other total is there just if an entry is unsigned, and is the fewest with all of them
+  // signed.
+  claim if succeeds {
+    match result.total_if_signed {
+      some(total) => log.any(entry => not entry.signed)
+        and rules.is_fewest(
+          tree,
+          work_log.sort_by_id(log).map(entry => Entry { ..entry, signed: true }),
+          0,
+          tree.areas.size,
+          total,
+        )
+      none => log.all(entry => entry.signed)
+    }
+  }
+
   entries = work_log.resolve(tree, log).map(it => it.entry)
   signed = entries.filter(entry => entry.signed)
   total_if_signed: Fraction? = if signed.size < entries.size {

@@ -29,6 +29,26 @@ pub proof fn order_changes_nothing(tree: Tree, log: [Entry], reordered: [Entry])
   work_log.sorting_forgets_order(log, reordered)
 }
 
+// Two orders of a log are both refused, or get the same plan.
+pub proof fn order_changes_no_plan(tree: Tree, log: [Entry], reordered: [Entry]) {
+  require is_permutation(log, reordered)
+  claim if plan(tree, log) fails { plan(tree, reordered) fails }
+  claim if plan(tree, log) returns _ { plan(tree, reordered) returns _ }
+  claim if plan(tree, log) succeeds { identical(plan(tree, log), plan(tree, reordered)) }
+
+  work_log.sorting_forgets_order(log, reordered)
+}
+
+// Two logs with the same signed entries get the same targets and total, whatever else they hold.
+pub proof fn unsigned_hours_change_no_plan(tree: Tree, log: [Entry], other: [Entry]) {
+  require plan(tree, log) succeeds, plan(tree, other) succeeds
+  require is_permutation(log.filter(it => it.signed), other.filter(it => it.signed))
+  claim identical(plan(tree, log).targets, plan(tree, other).targets)
+  claim identical(plan(tree, log).total, plan(tree, other).total)
+
+  work_log.sorting_forgets_unsigned(log, other)
+}
+
 // The prior credit in a requirement and everything beneath it, combined, is within its cap. This
 // goes by where the hours count, and not by which caps the audit says that they used.
 pub proof fn caps_are_kept(

@@ -1,7 +1,7 @@
 // The rules of SPEC.md and NOTES.md, in the words that claims use. None of this runs, and it shares
 // no code with the solver or the checks. Hours are counted in grains, as fraction.stet explains.
-import ./auditor { Audit, Entry, Outcome, Share }
-import ./fraction { Grain }
+import ./auditor { Audit, Entry, Outcome, Share, Target }
+import ./fraction { Fraction, Grain }
 import ./planner { Scheme, Work }
 import ./requirements { Tree, in_grains, measures_hours }
 
@@ -119,6 +119,67 @@ pub spec fn cap_used(outcomes: [Outcome], name: Text, grain: Grain) -> Int {
 
 pub spec fn if_named(names: [Text], name: Text, amount: Int) -> Int {
   if names.has(name) { amount } else { 0 }
+}
+
+// Returns true if these are the targets and the total of a plan for this log.
+pub spec fn is_plan(tree: Tree, log: [Entry], targets: [Target], total: Fraction) -> Bool {
+  is_fewest(tree, log, 0, tree.areas.size, total)
+    and targets.size == tree.areas.size
+    and (every at, area in tree.areas {
+      targets[at].name == area.name and is_fewest(tree, log, at, area.end, targets[at].at_least)
+    })
+    and any scheme: Scheme {
+      takes(tree, log, scheme, 0, tree.areas.size, total)
+        and is_highest(tree, log, scheme)
+        and every at, area in tree.areas {
+          takes(tree, log, scheme, at, area.end, targets[at].to_work)
+        }
+    }
+}
+
+// Returns true if the trainee could qualify with this many new hours under the areas from one
+// position up to another, and couldn't with fewer, however many are worked under the other areas.
+pub spec fn is_fewest(tree: Tree, log: [Entry], from: Int, to: Int, hours: Fraction) -> Bool {
+  (any scheme: Scheme { takes(tree, log, scheme, from, to, hours) }) and every grain: Grain {
+    every other: Scheme {
+      if is_enough(tree, log, other, grain) and grain.measures(hours) {
+        grain.count(hours) <= worked_within(other.work, from, to, grain)
+      }
+    }
+  }
+}
+
+// Returns true if the scheme is enough, and has just this many new hours under those areas.
+pub spec fn takes(
+  tree: Tree,
+  log: [Entry],
+  scheme: Scheme,
+  from: Int,
+  to: Int,
+  hours: Fraction,
+) -> Bool {
+  every grain: Grain {
+    if measures_scheme(grain, tree, scheme) {
+      is_enough(tree, log, scheme, grain)
+        and grain.gives(hours, worked_within(scheme.work, from, to, grain))
+    }
+  }
+}
+
+// Returns true if no other way to qualify in as many hours has them less deep in the tree, in all.
+// Moving some hours from a subarea up to its area would be such a way.
+pub spec fn is_highest(tree: Tree, log: [Entry], scheme: Scheme) -> Bool {
+  depths = tree.areas.map(area => area.depth)
+  every grain: Grain {
+    every other: Scheme {
+      if measures_scheme(grain, tree, scheme)
+          and is_enough(tree, log, other, grain)
+          and worked_within(other.work, 0, tree.areas.size, grain)
+            == worked_within(scheme.work, 0, tree.areas.size, grain) {
+        weighed(scheme.work, depths, grain) <= weighed(other.work, depths, grain)
+      }
+    }
+  }
 }
 
 // Returns true if the scheme keeps the rules, and gives every requirement all of its hours.

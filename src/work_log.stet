@@ -48,6 +48,7 @@ spec fn names_known_areas(tree: Tree, entry: Entry) -> Bool {
 // Returns the entries in the order of their ids, so that nothing later depends on the log's order.
 pub fn resolve(tree: Tree, log: [Entry]) -> List<Resolved> {
   claim if succeeds { is_permutation(result.map(it => it.entry), log) }
+  claim if succeeds { result.map(it => it.entry) == sort_by_id(log) }
   claim succeeds == is_acceptable(tree, log)
 
   entries = sort_by_id(log)
@@ -56,12 +57,14 @@ pub fn resolve(tree: Tree, log: [Entry]) -> List<Resolved> {
   resolved
 }
 
-fn sort_by_id(log: [Entry]) -> List<Entry> {
+pub fn sort_by_id(log: [Entry]) -> List<Entry> {
   claim succeeds == has_good_ids(log)
   claim if succeeds { is_permutation(result, log) }
   claim if succeeds {
     every at in 1..result.size { result[at - 1].id < result[at].id }
   }
+
+  claim if succeeds { ids_rise(result) }
 
   entries = log.sorted_by(entry => entry.id[..])
   for at, entry in entries {
@@ -87,6 +90,38 @@ pub proof fn sorting_forgets_order(log: [Entry], reordered: [Entry]) {
   if sort_by_id(log) succeeds {
     permutation_sorted(sort_by_id(reordered), sort_by_id(log), (a, b) => a.id < b.id)
   }
+}
+
+pub proof fn sorting_forgets_unsigned(log: [Entry], other: [Entry]) {
+  require sort_by_id(log) succeeds, sort_by_id(other) succeeds
+  require is_permutation(log.filter(it => it.signed), other.filter(it => it.signed))
+  claim identical(
+    sort_by_id(log).filter(it => it.signed),
+    sort_by_id(other).filter(it => it.signed),
+  )
+
+  signed_stay_sorted(sort_by_id(log))
+  signed_stay_sorted(sort_by_id(other))
+  permutation_filter(sort_by_id(log), log, it => it.signed)
+  permutation_filter(sort_by_id(other), other, it => it.signed)
+  permutation_sorted(
+    sort_by_id(log).filter(it => it.signed),
+    sort_by_id(other).filter(it => it.signed),
+    (a, b) => a.id < b.id,
+  )
+}
+
+spec fn ids_rise(entries: [Entry]) -> Bool {
+  every j in 0..entries.size {
+    every i in 0..j { entries[i].id < entries[j].id }
+  }
+}
+
+proof fn signed_stay_sorted(entries: [Entry]) {
+  require ids_rise(entries)
+  claim ids_rise(entries.filter(it => it.signed))
+
+  if not entries.is_empty() { signed_stay_sorted(entries[..entries.size - 1]) }
 }
 
 fn find_areas(tree: Tree, entry: Entry) -> List<Size> {
