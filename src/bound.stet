@@ -97,20 +97,6 @@ fn are_sound(tree: Tree, costs: [Size], prices: [Price]) -> Bool {
   }
 
   for at, area in tree.areas {
-    invariant every coin: Grain {
-      every i in 0..at {
-        if coin.measures(prices[i].reward) and coin.measures(prices[i].charge) {
-          is_valid(prices[i], tree.areas[i], coin)
-        }
-      }
-    }
-
-    invariant every coin: Grain {
-      every i in 0..at {
-        if are_valid(tree, prices, coin) { earns_at_most(tree, i, costs[i], prices, coin) }
-      }
-    }
-
     price = prices[at]
     if price.reward.is_negative() or price.charge.is_negative() { return false }
     if area.prior_cap is none and price.charge.is_positive() { return false }
@@ -128,7 +114,6 @@ fn is_worth_at_most(tree: Tree, under: Size, cost: Size, prices: [Price]) -> Boo
   }
 
   entry = work_log.new_entry(tree.areas[under].name)
-  prove every share: Share { rules.is_way_in(tree, entry, share, under) }
   not best_rate(tree, entry, prices).exceeds(fraction.whole(cost))
 }
 

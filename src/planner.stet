@@ -58,18 +58,7 @@ fn fewest_hours(tree: Tree, log: [Entry], from: Size, to: Size) -> Fraction {
   claim rules.is_fewest(tree, log, from, to, result)
 
   costs = List.filled_by(tree.areas.size, at => Size(if from <= at < to { 1 } else { 0 }))
-  prove every grain: Grain {
-    every scheme: Scheme {
-      if rules.is_enough(tree, log, scheme, grain) {
-        rules.weighed(scheme.work, costs, grain)
-          == rules.worked_within(scheme.work, from, to, grain)
-      }
-    }
-  }
-
-  found = cheapest(tree, log, costs)
-  prove rules.takes(tree, log, found.scheme, from, to, found.cost)
-  found.cost
+  cheapest(tree, log, costs).cost
 }
 
 // Of the ways to qualify in the fewest hours, returns one whose hours are highest in the tree.

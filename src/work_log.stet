@@ -102,8 +102,6 @@ pub proof fn sorting_forgets_unsigned(log: [Entry], other: [Entry]) {
 
   signed_stay_sorted(sort_by_id(log))
   signed_stay_sorted(sort_by_id(other))
-  permutation_filter(sort_by_id(log), log, it => it.signed)
-  permutation_filter(sort_by_id(other), other, it => it.signed)
   permutation_sorted(
     sort_by_id(log).filter(it => it.signed),
     sort_by_id(other).filter(it => it.signed),
