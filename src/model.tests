@@ -392,6 +392,13 @@ test "the same holds for plans in worlds where whole hours can't fill the most" 
   for seed in [12871, 15942, 21590] { World(seed).expect_best_plan() }
 }
 
+// About one world in 5,000 is like these.
+test "the same holds in worlds of whole hours whose plans have fractions" {
+  for seed in [961, 5807, 16874, 31523, 35508, 46250, 46860, 49747, 52700, 54208] {
+    World(seed).expect_best_plan()
+  }
+}
+
 test "the order of the log changes nothing in the plan" (seed: Int) {
   world = World(seed)
   var log = world.entries(), rng = random.new(seed)
