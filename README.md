@@ -2,7 +2,8 @@
 
 A library, with a small command, that tells an apprenticeship office how close a trainee is to
 qualifying. It allocates the signed hours in a work log across nested requirements, filling as many
-required hours as the caps on prior credit and the exclusive requirements allow.
+required hours as the caps on prior credit and the exclusive requirements allow. It can also plan
+the hours that are still to be worked.
 
 ## The command
 
@@ -120,11 +121,19 @@ minutes for 2,000), or if there's no hour to spare (over 10 s for the 10,000 ent
 test/large.sh). The slowest logs found are all prior credit, with every area capped and no hour to
 spare: 1,000 entries against 200 such requirements take about two minutes.
 
+For a plan, planner.stet gives a new hour under each area a cost, and has the same solver find the
+cheapest work that's enough. It does that once for each total, at least once to place the hours, and
+once for each row that has hours to work. Every answer goes through the same kind of checks.
+
+A plan for 20 requirements and 2,000 entries usually takes under a second. The slowest found take
+about 5 s, and are all prior credit, with every area capped and about ten areas named in each entry.
+A plan for 200 requirements and 20,000 entries takes about 45 s.
+
 ## What's proved, checked and tested
 
-The claims to read are on `audit` in src/auditor.stet, and in src/promises.stet. They use the rules
-as src/rules.stet states them, and start from the requirements and entries that the library is
-given.
+The claims to read are on `audit` and `plan` in src/auditor.stet, and in src/promises.stet. They use
+the rules as src/rules.stet states them, and start from the requirements and entries that the
+library is given.
 
 **Proved:**
 - The tree has the names, hours, caps, exclusive marks and nesting that the office wrote.
@@ -135,9 +144,12 @@ given.
 - Each requirement's counted hours and cap used are the exact sums of the shares, and the totals are
   the exact sums of the standings. That includes adding and comparing fractions of any size.
 - A trainee qualifies just when their shares add up to all the hours of every requirement.
+- A plan is refused just when an audit is. Two orders of the same log get identical plans.
+- Unsigned entries change nothing in a plan's rows or its total. The total with every entry signed
+  is there just if some entry isn't.
 
-**Checked on every call,** which panics if the check fails. It's proved that no audit that breaks
-one of these gets past the check:
+**Checked on every call,** which panics if the check fails. It's proved that no audit or plan
+that breaks one of these gets past the check:
 - Unsigned hours never count.
 - No hour counts toward two requirements that the office marked as exclusive, or toward parts of
   two, except as NOTES.md allows for an ordinary area above an exclusive one.
@@ -146,6 +158,12 @@ one of these gets past the check:
   them.
 - No allocation that keeps the rules, with caps counted as NOTES.md says, fills more, however finely
   it divides the hours. So if any would qualify the trainee, this one does.
+- With a plan's hours worked where it says, some lawful allocation of the signed entries and the new
+  hours meets every requirement. None does with fewer new hours, however finely they're divided.
+- Each "At least" is the fewest new hours there that could qualify the trainee, and the total with
+  every entry signed is the fewest for that log.
+- No other way to qualify in as few hours has them less deep in the tree, adding up each hour's
+  depth. That a subarea's depth is one more than its area's is only tested.
 
 **Only tested:**
 - That the solver finishes and passes the check. The proofs say nothing of a call that panics or
@@ -156,8 +174,12 @@ one of these gets past the check:
   what the model can with divided hours, and at least what it can with whole ones.
 - That a share uses no cap that it doesn't need to, and counts toward every area that it can with
   those caps, even a full one. The check would let it use more caps, or leave out a full area.
-- That like entries are used up in the order of their ids, each standing's depth, and which mistake
-  a refusal names.
+- That the rules for a plan say what NOTES.md means. The model has to find the same totals and the
+  same "At least", to qualify with the plan's hours, and not to if any move up from a subarea. The
+  total has to be 0 just when the audit qualifies. test/plan.sh adds a plan's hours to a log of
+  2,000 entries, and has the report confirm that they're enough.
+- That like entries are used up in the order of their ids, each row's depth, and which mistake a
+  refusal names.
 - Dividing fractions, keeping them in lowest terms, and showing them as text or floats.
-- Reading the files, and printing the report and its numbers. So it's only tested that a mark, a cap
-  or a signature in a file reaches the library, and that the printed verdict is the audit's.
+- Reading the files, and printing the report, the plan and their numbers. So it's only tested that a
+  mark, a cap or a signature in a file reaches the library, and that what's printed is its answer.

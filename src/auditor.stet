@@ -3,7 +3,8 @@
 //
 //     tree = auditor.Tree(requirements)
 //     audit = auditor.audit(tree, log)
-//     Console.print("{audit.shortfall()} hours to go")
+//     Console.print("{audit.shortfall()} hours short")
+//     Console.print("{auditor.plan(tree, log).total} hours to work")
 pub module
 
 part promises
