@@ -13,6 +13,9 @@ None.
 7. I qualify just when every requirement has all of its hours. Nothing is rounded in my favor.
 8. If I work the plan's hours where it says, I qualify, and no fewer hours of such work would do.
 9. The order of my log changes nothing in the plan, and unsigned hours never shorten it.
+10. My report and my plan are the same whether an entry says `7:30` or `7.5`.
+11. A log with only decimal hours gets the answer that it did before times were allowed, and no
+    slower.
 
 ## Other rules
 - "Exclusive" is a mark on a requirement, and not a list of pairs. An hour counts toward at most one
@@ -50,6 +53,12 @@ None.
 - A blank or repeated name or id, an unknown area, negative hours or an unknown JSON field refuses
   the whole audit, even in an unsigned entry. An entry with no areas is accepted and never counts.
 - `signed` and `prior` take yes or no, true or false, y or n, or 1 or 0. A blank is refused.
+- A time in the log is exact, even where no decimal is. So `0:20` shows as 1/3, and three such
+  entries make just one hour.
+- An entry in the log has at most 9223372036854.775807 hours, so the longest time is
+  `9223372036854:46`.
+- Hours that have a colon but aren't such a time refuse the whole log, even in an unsigned entry.
+  The message gives the line, and says that both forms are allowed.
 
 ### The plan
 - The plan is the fewest new hours that would qualify the trainee. Each is signed, isn't prior
@@ -62,6 +71,6 @@ None.
   worked elsewhere. It doesn't depend on ties, and is never more than "To work".
 - If any entry is unsigned, even one with no hours, the plan also gives the total with every entry
   signed, and prior credit still under its caps. Unsigned entries change nothing else in it.
-- A plan's hours are exact, so they can have a fraction such as a third. A log has only six decimal
-  places, so such hours have to be rounded up when they're logged.
+- A plan's hours are exact, so they can have a fraction such as a seventh. A log has only whole
+  minutes or six decimal places, so hours that fit neither have to be rounded up when they're logged.
 - A plan refuses just the files that the report does, in the same way.
