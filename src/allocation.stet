@@ -69,7 +69,7 @@ fn pool_signed_entries(tree: Tree, layout: Layout, log: [Resolved]) -> List<Pool
   // Worked hours come first, so that prior credit tends to be left for the gaps.
   alike.keys().sorted().map(((is_prior, named)) => {
     entries = alike[(is_prior, named)]
-    hours = fraction.total(entries, at => exact(log[at].entry.hours))
+    hours = fraction.total(entries, at => log[at].entry.length())
     Pool { reach: Reach(tree, layout, named, is_prior), hours, entries }
   })
 }
@@ -82,14 +82,14 @@ fn hand_out(
   log: [Resolved],
   edit parts: List<List<Part>>,
 ) {
-  var next = 0, left = exact(log[entries[0]].entry.hours)
+  var next = 0, left = log[entries[0]].entry.length()
   for portion in portions {
     effect = layout.effect(portion.rows)
     var wanted = portion.amount
     while wanted.is_positive() {
       while left.is_zero() {
         next += 1
-        left = exact(log[entries[next]].entry.hours)
+        left = log[entries[next]].entry.length()
       }
 
       hours = wanted.min(left)

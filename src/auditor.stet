@@ -13,7 +13,7 @@ import ./allocation { Part }
 import ./bound
 import ./fraction { sum }
 import ./planner
-import ./requirements { exact, in_grains, listed, measures_hours }
+import ./requirements { in_grains, listed, measures_hours }
 import ./rules
 import ./tally
 import ./verify
@@ -23,6 +23,7 @@ pub type Hours = requirements.Hours
 pub type Requirement = requirements.Requirement
 pub type Tree = requirements.Tree
 pub type TreeError = requirements.TreeError
+pub type Minutes = work_log.Minutes
 pub type Entry = work_log.Entry
 pub type LogError = work_log.LogError
 pub type Fraction = fraction.Fraction
@@ -195,11 +196,11 @@ pub fn Standing.shortfall(self) -> Fraction {
 pub fn Outcome.unused(self) -> Fraction {
   claim every grain: Grain {
     if measures_hours(grain) and rules.measures_shares(grain, self) {
-      grain.gives(result, in_grains(@entry.hours, grain) - rules.hours_given(self, grain))
+      grain.gives(result, rules.hours_logged(@entry, grain) - rules.hours_given(self, grain))
     }
   }
 
-  exact(@entry.hours).sub(sum(@shares.map(it => it.hours)))
+  @entry.length().sub(sum(@shares.map(it => it.hours)))
 }
 
 // These totals add up every requirement, both areas and subareas.

@@ -1,3 +1,5 @@
+import ./requirements { exact }
+
 fn area(name: Str, hours: Hours, take subareas: List<Requirement> = []) -> Requirement {
   Requirement { name, hours, subareas }
 }
@@ -120,6 +122,14 @@ test "like entries are used up in the order of their ids, compared as text" {
     == ["10: 0", "2: 3", "9: 4"]
 }
 
+// Rounded to six places, a minute would be too long, and twenty would be too short.
+test "minutes add up exactly" {
+  minutes: Minutes = each(1, 20)
+  log = List.filled_by(60 / minutes, id => Entry { ..worked("{id}", 0, "a"), minutes })
+  expect audit(Tree([area("a", 1)]), log).qualifies()
+  expect "{audit(Tree([area("a", 1.000001)]), log).shortfall()}" == "0.000001"
+}
+
 test "empty input and the largest hours" {
   expect audit(Tree([]), []).qualifies()
   expect filled([area("a", 1)], [worked("1", 0, "a"), worked("2", 5, "")]) == "a 0"
@@ -131,7 +141,7 @@ test "empty input and the largest hours" {
 }
 
 data DrawnArea { hours: Hours, exclusive: Bool, prior_cap: Hours? }
-data DrawnEntry { hours: Hours, names: [Bool; 4], prior: Bool }
+data DrawnEntry { hours: Hours, minutes: Minutes, names: [Bool; 4], prior: Bool }
 
 // An audit checks itself, so what could go wrong at these sizes is a panic.
 test "hours of any size are audited" (areas: [DrawnArea; 4], drawn: List<DrawnEntry>) {
@@ -146,6 +156,7 @@ test "hours of any size are audited" (areas: [DrawnArea; 4], drawn: List<DrawnEn
   log = List.filled_by(drawn.size, id => Entry {
     id: "{id}",
     hours: drawn[id].hours,
+    minutes: drawn[id].minutes,
     areas: [0, 1, 2, 3].filter(at => drawn[id].names[at]).map(at => "{at}"),
     signed: true,
     prior: drawn[id].prior,

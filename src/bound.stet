@@ -230,7 +230,7 @@ fn most_earned_by(tree: Tree, entry: Entry, prices: [Price]) -> Fraction {
     }
   }
 
-  if entry.signed { exact(entry.hours).mul(best_rate(tree, entry, prices)) } else { zero() }
+  if entry.signed { entry.length().mul(best_rate(tree, entry, prices)) } else { zero() }
 }
 
 // Returns the most that one hour of this entry can earn.

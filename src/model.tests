@@ -43,6 +43,17 @@ fn World.new(seed: Int, steps_per_hour: Int = 1) -> World {
   World { areas, log, steps_per_hour }
 }
 
+// Its entries are times. Requirements and caps are decimals, so they go up by three minutes.
+fn World.in_minutes(seed: Int) -> World {
+  var world = World(seed, steps_per_hour: 60)
+  for edit area in world.areas {
+    area.required = area.required.round_up(3)
+    area.cap = area.cap.map(cap => cap.round_up(3))
+  }
+
+  world
+}
+
 fn World.hours(self, steps: Int) -> Hours { Hours.units(steps * 1_000_000 / @steps_per_hour) }
 
 fn World.amount(self, steps: Int) -> Fraction { Fraction(steps, @steps_per_hour) }
@@ -60,9 +71,11 @@ fn World.requirements(self, parent: Int?) -> List<Requirement> {
 }
 
 fn World.entries(self) -> List<Entry> {
+  has_times = @steps_per_hour == 60
   List.filled_by(@log.size, at => Entry {
     id: "{at}",
-    hours: @hours(@log[at].hours),
+    hours: @hours(if has_times { @log[at].hours / 60 * 60 } else { @log[at].hours }),
+    minutes: if has_times { @log[at].hours % 60 } else { 0 },
     areas: @log[at].named.map(area => "{area}"),
     signed: @log[at].signed,
     prior: @log[at].prior,
@@ -238,6 +251,13 @@ test "an allocation fills exactly the most that divided hours can" (seed: Int) {
   expect result.filled() == world.most_filled()
 }
 
+test "the same holds for a log of hours and minutes" (seed: Int) {
+  world = World.in_minutes(seed)
+  result = world.audit()
+  world.expect_lawful(result)
+  expect result.filled() == world.most_filled()
+}
+
 // A search of 30,000 worlds found only these, so generated ones would seldom include any.
 test "the same holds in worlds where whole hours can't fill the most" {
   for seed in [12871, 15942, 21590] {
@@ -386,6 +406,10 @@ fn World.subareas_to_work(self, parent: Int?, result: Plan) -> Fraction {
 
 test "a plan qualifies the trainee in the fewest hours, and none could move up" (seed: Int) {
   World(seed, steps_per_hour: each(1, 1_000_000)).expect_best_plan()
+}
+
+test "the same holds for plans from a log of hours and minutes" (seed: Int) {
+  World.in_minutes(seed).expect_best_plan()
 }
 
 test "the same holds for plans in worlds where whole hours can't fill the most" {

@@ -1,4 +1,4 @@
-import ./auditor { Entry, Hours, Requirement }
+import ./auditor { Entry, Hours, Minutes, Requirement }
 
 fn area(name: Str, hours: Hours, take subareas: List<Requirement> = []) -> Requirement {
   Requirement { name, hours, subareas }
@@ -58,7 +58,7 @@ test "with no requirements, there's nothing to work" {
 }
 
 data DrawnArea { hours: Hours, exclusive: Bool, prior_cap: Hours? }
-data DrawnEntry { hours: Hours, names: [Bool; 4], signed: Bool, prior: Bool }
+data DrawnEntry { hours: Hours, minutes: Minutes, names: [Bool; 4], signed: Bool, prior: Bool }
 
 // A plan checks itself, so what could go wrong at these sizes is a panic.
 test "hours of any size are planned" (areas: [DrawnArea; 4], drawn: List<DrawnEntry>) {
@@ -73,6 +73,7 @@ test "hours of any size are planned" (areas: [DrawnArea; 4], drawn: List<DrawnEn
   log = List.filled_by(drawn.size, id => Entry {
     id: "{id}",
     hours: drawn[id].hours,
+    minutes: drawn[id].minutes,
     areas: [0, 1, 2, 3].filter(at => drawn[id].names[at]).map(at => "{at}"),
     signed: drawn[id].signed,
     prior: drawn[id].prior,

@@ -125,7 +125,7 @@ proof fn prior_credit_uses_cap(
 pub proof fn no_hours_are_invented(tree: Tree, log: [Entry], grain: Grain) {
   require audit(tree, log) succeeds, rules.measures(grain, tree, audit(tree, log).outcomes)
   claim every outcome in audit(tree, log).outcomes {
-    outcome.shares.sum(it => grain.count(it.hours)) <= in_grains(outcome.entry.hours, grain)
+    outcome.shares.sum(it => grain.count(it.hours)) <= rules.hours_logged(outcome.entry, grain)
       and every share in outcome.shares { grain.count(share.hours) >= 0 }
   }
 }
@@ -202,10 +202,10 @@ pub proof fn there_is_a_grain(tree: Tree, outcomes: [Outcome]) {
   caps = tree.areas.filter_map(area => area.prior_cap)
   shares = outcomes.flat_map(outcome => outcome.shares.map(share => share.hours))
   amounts = required + caps + shares
-  millionths = Grain { per_unit: 1_000_000 }
-  grain = millionths.times(fraction.common_grain(amounts))
+  of_entries = Grain { per_unit: 3_000_000 }  // This measures both millionths and minutes.
+  grain = of_entries.times(fraction.common_grain(amounts))
   prove every amount in amounts { grain.measures(amount) } by {
-    fraction.finer_measures(millionths, fraction.common_grain(amounts), amount)
+    fraction.finer_measures(of_entries, fraction.common_grain(amounts), amount)
   }
 
   prove every outcome in outcomes {

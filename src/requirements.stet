@@ -22,8 +22,10 @@ pub spec fn is_exactly(amount: Fraction, hours: Hours) -> Bool {
   amount.numerator() * 1_000_000 == hours.units * amount.denominator()
 }
 
-// Returns true if the grain measures any Hours.
-pub spec fn measures_hours(grain: Grain) -> Bool { grain.per_unit % 1_000_000 == 0 }
+// Returns true if the grain measures any Hours, and any number of minutes.
+pub spec fn measures_hours(grain: Grain) -> Bool {
+  grain.per_unit % 1_000_000 == 0 and grain.per_unit % 60 == 0
+}
 
 pub spec fn in_grains(hours: Hours, grain: Grain) -> Int {
   hours.units * (grain.per_unit / 1_000_000)

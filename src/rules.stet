@@ -34,7 +34,7 @@ pub spec fn is_lawful(tree: Tree, outcomes: [Outcome], grain: Grain) -> Bool {
 
 pub spec fn is_lawful_outcome(tree: Tree, outcome: Outcome, grain: Grain) -> Bool {
   (outcome.entry.signed or outcome.shares.is_empty())
-    and hours_given(outcome, grain) <= in_grains(outcome.entry.hours, grain)
+    and hours_given(outcome, grain) <= hours_logged(outcome.entry, grain)
     and every share in outcome.shares {
       grain.count(share.hours) >= 0
         and is_within_reach(tree, outcome.entry, share)
@@ -101,6 +101,10 @@ pub spec fn adds_up(tree: Tree, audit: Audit, grain: Grain) -> Bool {
 // The required hours that the outcomes leave unfilled.
 pub spec fn shortfall(tree: Tree, outcomes: [Outcome], grain: Grain) -> Int {
   tree.areas.sum(area => max(grain.count(area.required) - counted(outcomes, area.name, grain), 0))
+}
+
+pub spec fn hours_logged(entry: Entry, grain: Grain) -> Int {
+  in_grains(entry.hours, grain) + entry.minutes * (grain.per_unit / 60)
 }
 
 pub spec fn hours_given(outcome: Outcome, grain: Grain) -> Int {

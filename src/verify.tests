@@ -29,6 +29,12 @@ test "hours have to be signed, and to be there" {
   expect not accepts(entry(signed: false), [share(1, ["plumbing"])])
 }
 
+test "an entry can give its minutes, and no more" {
+  given = each(620, 621)
+  shares: List<Share> = [Share { hours: Fraction(given, 60), toward: ["plumbing"], caps: [] }]
+  expect accepts(Entry { ..entry(), minutes: 20 }, shares) == (given == 620)
+}
+
 test "an hour has to count where it may, and once" {
   expect not accepts(entry(), [share(1, ["electrical", "plumbing"])])
   expect not accepts(entry(), [share(1, ["wiring", "plumbing"])])

@@ -1,5 +1,9 @@
 // A trainee's work log, and its checks against the requirements.
-import ./requirements { Hours, Tree }
+import ./fraction { Fraction, Grain }
+import ./requirements { Hours, Tree, exact, measures_hours }
+import ./rules
+
+pub type Minutes = Int where 0 <= it <= 59
 
 pub data Entry {
   id: Text,
@@ -7,6 +11,16 @@ pub data Entry {
   areas: List<Text>,  // The names of the areas that it could count toward.
   signed: Bool,
   prior: Bool,
+  minutes: Minutes = 0,  // These add to `hours`, which can't hold a time such as 0:20 exactly.
+}
+
+// Returns the entry's hours and minutes together, in hours.
+pub fn Entry.length(self) -> Fraction {
+  claim every grain: Grain {
+    if measures_hours(grain) { grain.gives(result, rules.hours_logged(self, grain)) }
+  }
+
+  if @minutes == 0 { exact(@hours) } else { exact(@hours).add(Fraction(@minutes, 60)) }
 }
 
 // Returns the kind of entry that a plan asks for. Its hours are left to the plan, which may need

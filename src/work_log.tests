@@ -19,6 +19,8 @@ expect resolve(tree(), [entry("a"), entry("b"), entry("a")]) fails LogError.repe
 expect resolve(tree(), [entry(" ")]) fails LogError.blank_id
 expect resolve(tree(), [entry("a", ["Wiring"])]) fails LogError.unknown_area("a", "Wiring")
 
+expect Entry { ..entry("a"), hours: 7.5, minutes: 50 }.length() == Fraction(25, 3)
+
 type Id = blank | a | b | c
 data Drawn { id: Id, has_unknown_area: Bool }
 

@@ -331,7 +331,7 @@ proof fn hours_earn_at_most(
   require rules.is_lawful_outcome(tree, outcome, grain), most >= 0
   require every share in outcome.shares { rate(tree, share, prices, coin) <= most }
   claim earned_by(tree, outcome.shares, prices, grain, coin)
-    <= in_grains(outcome.entry.hours, grain) * most
+    <= rules.hours_logged(outcome.entry, grain) * most
 
   sum_scaled(outcome.shares, most, it => grain.count(it.hours), it => most * grain.count(it.hours))
 }
