@@ -1,7 +1,8 @@
 // Reads the command's files: the requirements as JSON, and the work log as CSV.
 import csv
 import json
-import ./auditor { Entry, Hours, Requirement, Tree }
+import ./auditor { Entry, Requirement, Tree }
+import ./hours_cell { HoursCell }
 
 pub fn read_requirements(text: Str) -> Tree {
   // A misspelled "prior_cap" or "exclusive" would otherwise drop a rule without a word.
@@ -29,14 +30,15 @@ pub MisreadName is Shown {
 }
 
 // An Entry whose areas are in one cell, with semicolons between them.
-data Row { id: Text, hours: Hours, areas: Text, signed: Bool, prior: Bool }
+data Row { id: Text, hours: HoursCell, areas: Text, signed: Bool, prior: Bool }
 
 Row is csv.Csv
 
 pub fn read_log(text: Str) -> List<Entry> {
   csv.decode<Row>(text, ',', csv.RecordOptions { trim_cells: true }).map(row => Entry {
     id: row.id,
-    hours: row.hours,
+    hours: row.hours.hours,
+    minutes: row.hours.minutes,
     areas: read_areas(row.areas),
     signed: row.signed,
     prior: row.prior,

@@ -50,6 +50,73 @@ test "a mistake in the log is refused" {
   expect read_log("id,hours,areas,prior\n") fails csv.RecordError { column: "signed", .. }
 }
 
+fn length_of(cell: Str) -> Fraction {
+  read_log("id,hours,areas,signed,prior\n1,{cell},a,yes,no\n")[0].length()
+}
+
+test "a time is exactly its hours and minutes" {
+  hours = each(0, 7, 37, 1400)
+  minutes = each(0..60)
+  expect length_of("{hours}:{minutes.zero_pad(2)}") == Fraction(hours * 60 + minutes, 60)
+}
+
+test "a time can have leading zeros, and spaces or quotes around it" {
+  cell = each("07:30", "0000000000000000000000007:30", " 7:30\t", `" 7:30 "`)
+  expect length_of(cell) == Fraction(15, 2)
+}
+
+const bad_time =
+  "hours: must be a number with at most 6 decimal places, or a time such as 7:30, on line 2"
+
+test "anything else with a colon is refused, even if it's unsigned" {
+  cells = [
+    "7:60",
+    "7:5",
+    ":30",
+    "7:",
+    "-0:30",
+    "7.5:30",
+    "7:30:00",
+    ":",
+    "7::30",
+    "7:030",
+    "+7:30",
+    "7:+5",
+    "7:-0",
+    "7 :30",
+    "7: 5",
+    "7:3.",
+    "1e1:30",
+    "7:0a",
+    "7:30pm",
+    "\u{667}:30",
+  ]
+  signed = each("yes", "no")
+  for cell in cells { expect row_error("1,{cell},a,{signed},no") == bad_time }
+}
+
+test "a time can't be longer than the largest decimal" {
+  expect "{length_of("9223372036854.775807")}" == "9223372036854.775807"
+  expect "{length_of("9223372036854:46")}" == "9223372036854 23/30"
+  cell = each(
+    "9223372036854:47",
+    "9223372036855:00",
+    "9223372036854775807:59",
+    "18446744073709551616:00",
+  )
+  expect row_error("1,{cell},a,yes,no") == bad_time
+}
+
+test "hours with no colon are read as they were before times" {
+  expect ["7.30", "+5", "-0", ".5", "5.", "7.5000000", "1E-2"].map(it => "{length_of(it)}")
+    == ["7.3", "5", "0", "0.5", "5", "7.5", "0.01"]
+  expect row_error("1,1e3,a,yes,no")
+    == "hours: must be a number with at most 6 decimal places, on line 2"
+  expect row_error("1,,a,yes,no")
+    == "hours: is empty, but must be a number with at most 6 decimal places, on line 2"
+  expect row_error(",,,,") == "accepted"
+}
+
 test "each spelling of yes and no is read, for signed and for prior" {
   (yes, no) = each(("yes", "no"), ("true", "false"), ("y", "n"), ("1", "0"))
   log = read_log("id,hours,areas,signed,prior\n1,8,a,{yes},{no}\n2,8,a,{no},{yes}\n")

@@ -282,3 +282,184 @@ test "a plan refuses just what the report does" (position: u16, new_byte: u8?) w
     expect planned.stdout.is_empty() == audited.stdout.is_empty()
   })
 }
+
+fn expect_report(requirements: Str, entries: [Str], expected: Str) {
+  with_tool(() => {
+    write_file("rules", requirements)
+    write_file("log", header + entries.join("\n"))
+    expect run_command("rules log") == CommandResult { stdout: expected }
+  })
+}
+
+test "one log can mix times and decimals" with scenarios {
+  requirements = """
+    [
+      \{"name": "Wiring", "hours": 10, "exclusive": true},
+      \{"name": "Motors", "hours": 8, "exclusive": true}
+    ]
+    """
+  entries = [
+    "mon,7:30,Wiring,yes,no", "tue,2.5,Wiring,yes,no", "wed,06:15,Wiring;Motors,yes,no",
+    "thu,3:45,Motors,no,no",
+  ]
+  expected = """
+    Entry  Hours  Counts toward
+    mon      7.5  Wiring
+    thu     3.75  (unsigned)
+    tue      2.5  Wiring
+    wed     6.25  Motors
+
+    Requirement  Required  Counted  Short  Prior cap used
+    Wiring             10       10      0
+    Motors              8     6.25   1.75
+
+    Filled 16.25 of 18 required hours. Short by 1.75.
+
+    """
+  expect_report(requirements, entries, expected)
+}
+
+test "a plan takes times in signed, unsigned and prior entries" with scenarios {
+  requirements = """
+    [
+      \{"name": "Electrical", "hours": 2000, "prior_cap": 1000, "subareas": [
+        \{"name": "Wiring", "hours": 1100}
+      ]},
+      \{"name": "Safety", "hours": 20}
+    ]
+    """
+  entries = [
+    "navy,1400:00,Wiring,yes,yes",
+    "week-1,37:45,Wiring,yes,no",
+    "week-2, 07:30 ,Safety,yes,no",
+    "week-3,40:12,Wiring,no,no",
+  ]
+  expected = """
+    Requirement  To work  At least
+    Electrical    962.25    962.25
+      Wiring       62.25     62.25
+    Safety          12.5      12.5
+
+    Hours still to work: 974.75.
+    If every entry were signed: 934.55.
+
+    """
+  expect_plan(requirements, entries, expected)
+}
+
+test "times under an hour" with scenarios {
+  requirements = `[{"name": "Safety", "hours": 2}]`
+  entries = [
+    "a,0:06,Safety,yes,no", "b,0:54,Safety,yes,yes", "c,1:00,Safety,yes,no", "d,0:00,Safety,yes,no",
+  ]
+  expected = """
+    Entry      Hours  Counts toward
+    a            0.1  Safety
+    b (prior)    0.9  Safety
+    c              1  Safety
+    d              0  (not used)
+
+    Requirement  Required  Counted  Short  Prior cap used
+    Safety              2        2      0
+
+    Filled 2 of 2 required hours. Every requirement is met.
+
+    """
+  expect_report(requirements, entries, expected)
+}
+
+test "7:30 isn't 7.30" with scenarios {
+  requirements = `[{"name": "Safety", "hours": 15}]`
+  entries = ["a,7:30,Safety,yes,no", "b,7.30,Safety,yes,no"]
+  expected = """
+    Entry  Hours  Counts toward
+    a        7.5  Safety
+    b        7.3  Safety
+
+    Requirement  Required  Counted  Short  Prior cap used
+    Safety             15     14.8    0.2
+
+    Filled 14.8 of 15 required hours. Short by 0.2.
+
+    """
+  expect_report(requirements, entries, expected)
+}
+
+test "a bad time is reported with its line and both forms" with scenarios {
+  (rows, line) = each(
+    ("a,1:30,Safety,yes,no\nb,7:60,Safety,yes,no\n", 3),
+    ("a,1:30,Safety,yes,no\nb,0.5,Safety,yes,no\nc,7:5,Safety,no,no\n", 4),
+    ("a,0:30,Safety,yes,no\nb,-0:30,Safety,yes,no\n", 3),
+    ("a,0:45,Safety,yes,no\nb,7:30:00,Safety,yes,no\n", 3),
+  )
+  forms = "a number with at most 6 decimal places, or a time such as 7:30"
+  with_tool(() => {
+    write_file("rules", `[{"name": "Safety", "hours": 2}]`)
+    write_file("log", header + rows)
+    expect run_command(each("rules log", "--plan rules log"))
+      == refusal(1, "log: hours: must be {forms}, on line {line}")
+  })
+}
+
+test "a time that no decimal can hold isn't rounded" with scenarios {
+  requirements = `[{"name": "a", "hours": 1}, {"name": "b", "hours": 1, "prior_cap": 0.5}]`
+  entries = [
+    "1,0:20,a,yes,no", "2,0:20,a,yes,no", "3,0:20,a;b,yes,no", "4,0:40,b,yes,yes", "5,0:01,b,no,no",
+  ]
+  expected = """
+    Entry      Hours  Counts toward
+    1            1/3  a
+    2            1/3  a
+    3            1/3  a, b
+    4 (prior)    0.5  b
+    4 (prior)    1/6  (not used)
+    5           1/60  (unsigned)
+
+    Requirement  Required  Counted  Short  Prior cap used
+    a                   1        1      0
+    b                   1      5/6    1/6      0.5 of 0.5
+
+    Filled 1 5/6 of 2 required hours. Short by 1/6.
+
+    """
+  expect_report(requirements, entries, expected)
+}
+
+test "nor is it rounded in a plan" with scenarios {
+  expected = """
+    Requirement  To work  At least
+    a                2/3       2/3
+
+    Hours still to work: 2/3.
+    If every entry were signed: 0.
+
+    """
+  entries = ["1,7:20,a,yes,no", "2,0:20,a,no,no", "3,0:20,a,no,yes"]
+  expect_plan(`[{"name": "a", "hours": 8}]`, entries, expected)
+}
+
+// Three minutes are 0.05 hours, and only their multiples can be written both ways.
+type Twentieths = Int where 0 <= it < 20
+data DrawnRow { hours: u8, twentieths: Twentieths, names: [Bool; 3], signed: Bool, prior: Bool }
+
+fn drawn_log(rows: [DrawnRow], cell: fn(DrawnRow) -> Text) -> Text {
+  names = ["Wiring", "Motors", "Safety"]
+  var log = "{header}"
+  for id, row in rows {
+    areas = [0, 1, 2].filter(at => row.names[at]).map(at => names[at]).join(";")
+    log.add("{id},{cell(row)},{areas},{row.signed},{row.prior}\n")
+  }
+
+  log
+}
+
+test "times get the same report and plan as their decimals" (rows: List<DrawnRow>) with scenarios {
+  command = each("rules", "--plan rules")
+  with_tool(() => {
+    write_file("times", drawn_log(rows, it => "{it.hours}:{(it.twentieths * 3).zero_pad(2)}"))
+    write_file("decimals", drawn_log(rows, it => "{it.hours}.{(it.twentieths * 5).zero_pad(2)}"))
+    expected = run_command("{command} decimals")
+    expect expected.exit_code == 0
+    expect run_command("{command} times") == expected
+  })
+}

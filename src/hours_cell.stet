@@ -1,0 +1,35 @@
+// Reads a cell of the log's `hours` column, which is a decimal such as 7.5 or a time such as 7:30.
+import csv
+import format { Coded, Levels, Reader }
+import ./auditor { Hours, Minutes }
+
+pub data HoursCell { hours: Hours, minutes: Minutes }
+
+const both_forms = "must be a number with at most 6 decimal places, or a time such as 7:30"
+
+pub HoursCell is csv.Csv {
+  // A decimal is left to the CSV reader, since Hours.read would accept more, such as 1e3.
+  // Taking a cell's text doesn't move the reader past it.
+  fn get_from<I: Reader of csv.In>(edit input: I, depth: Levels) -> HoursCell? {
+    cell = try input.text_to_read()
+    if cell.has(':') { return input.read_or_unfit(read_time(cell), both_forms) }
+    HoursCell { hours: try read_as_usual<Hours, I>(edit input, depth), minutes: 0 }
+  }
+
+  fn put_to(self, edit _out: csv.Out, _depth: Levels) { panic("a log is only read") }
+}
+
+fn read_as_usual<T: csv.Csv, I: Reader of csv.In>(edit input: I, depth: Levels) -> T? {
+  T.get_from(edit input, depth)
+}
+
+fn read_time(cell: [u8]) -> HoursCell? {
+  (before, some(after)) = cell.cut(':') else return none
+  if after.size != 2 { return none }
+  hours = try before.parse_digits(10)
+  minutes = try Minutes.of(try after.parse_digits(10))
+
+  // A time can't be longer than the largest decimal.
+  if (i128(hours) * 60 + minutes) * 1_000_000 > i128(Int.max_value()) * 60 { return none }
+  HoursCell { hours: Hours.units(hours * 1_000_000), minutes }
+}
