@@ -181,6 +181,8 @@ pub fn Fraction.add(self, other: Fraction) -> Fraction {
   }
 
   if @form is :small(a, b) and other.form is :small(c, d) {
+    if a == 0 { return other }
+    if c == 0 { return self }
     if b == d { return reduce(i128(a) + c, b) }
     return reduce(i128(a) * d + i128(c) * b, i128(b) * d)
   }
@@ -214,6 +216,7 @@ pub fn Fraction.mul(self, other: Fraction) -> Fraction {
   }
 
   if @form is :small(a, b) and other.form is :small(c, d) {
+    if a == 0 or c == 0 { return zero() }
     return reduce(i128(a) * c, i128(b) * d)
   }
 

@@ -35,16 +35,29 @@ data Row { id: Text, hours: HoursCell, areas: Text, signed: Bool, prior: Bool }
 Row is csv.Csv
 
 pub fn read_log(text: Str) -> List<Entry> {
-  csv.decode<Row>(text, ',', csv.RecordOptions { trim_cells: true }).map(row => Entry {
-    id: row.id,
-    hours: row.hours.hours,
-    minutes: row.hours.minutes,
-    areas: read_areas(row.areas),
-    signed: row.signed,
-    prior: row.prior,
-  })
+  rows = csv.decode<Row>(text, ',', csv.RecordOptions { trim_cells: true })
+  var entries = List<Entry>()
+  entries.reserve(rows.size)
+  for row in take rows {
+    entries.push(Entry {
+      id: take row.id,
+      hours: row.hours.hours,
+      minutes: row.hours.minutes,
+      areas: read_areas(row.areas),
+      signed: row.signed,
+      prior: row.prior,
+    })
+  }
+
+  entries
 }
 
 fn read_areas(cell: Str) -> List<Text> {
-  cell.split(';').map(name => "{name.trim()}").filter(name => not name.is_empty())
+  var names = List<Text>()
+  for part in cell.split(';') {
+    name = part.trim()
+    if not name.is_empty() { names.push(name) }
+  }
+
+  names
 }

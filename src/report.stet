@@ -36,9 +36,10 @@ fn indented(name: Str, depth: Size) -> Text { "  ".repeat(depth) + name }
 fn format_table(
   take headings: List<Text>,
   alignments: [unicode.Align],
-  rows: [List<Text>],
+  take rows: List<List<Text>>,
 ) -> Text {
-  unicode.format_table([headings] + rows, alignments)
+  rows.insert(0, headings)
+  unicode.format_table(rows, alignments)
 }
 
 // Every hour of the entry is on one of these rows.
