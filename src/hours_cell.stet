@@ -23,7 +23,30 @@ fn read_as_usual<T: csv.Csv, I: Reader of csv.In>(edit input: I, depth: Levels) 
   T.get_from(edit input, depth)
 }
 
+// A time is one or more digits, a colon, and two digits from 00 to 59.
+spec fn is_time(cell: [u8]) -> Bool {
+  colon = cell.size - 3
+  colon >= 1
+    and cell[colon] == ':'
+    and cell[colon + 1] <= '5'
+    and every at, byte in cell { at == colon or '0' <= byte <= '9' }
+}
+
+spec fn minutes_in(time: [u8]) -> Int {
+  require time.size >= 3
+
+  value_of_digits(time[..time.size - 3], 10) * 60 + value_of_digits(time[time.size - 2..], 10)
+}
+
 fn read_time(cell: [u8]) -> HoursCell? {
+  // Every time up to 9223372036854:46 is accepted, and nothing else is.
+  claim (result is not none) == (is_time(cell) and minutes_in(cell) <= 9_223_372_036_854 * 60 + 46)
+
+  // Not a minute is lost or gained.
+  claim if result is some(it) {
+    it.hours.units * 60 + it.minutes * 1_000_000 == minutes_in(cell) * 1_000_000
+  }
+
   (before, some(after)) = cell.cut(':') else return none
   if after.size != 2 { return none }
   hours = try before.parse_digits(10)

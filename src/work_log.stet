@@ -20,7 +20,17 @@ pub fn Entry.length(self) -> Fraction {
     if measures_hours(grain) { grain.gives(result, rules.hours_logged(self, grain)) }
   }
 
-  if @minutes == 0 { exact(@hours) } else { exact(@hours).add(Fraction(@minutes, 60)) }
+  if @minutes == 0 { exact(@hours) } else { exact(@hours).add(in_hours(@minutes)) }
+}
+
+fn in_hours(minutes: Minutes) -> Fraction {
+  claim every grain: Grain {
+    if measures_hours(grain) { grain.gives(result, minutes * (grain.per_unit / 60)) }
+  } by {
+    fraction.count_from_ratio(grain, result, minutes * (grain.per_unit / 60))
+  }
+
+  Fraction(minutes, 60)
 }
 
 // Returns the kind of entry that a plan asks for. Its hours are left to the plan, which may need
