@@ -45,7 +45,7 @@ also have `subareas`, `"exclusive": true` and a `prior_cap`.
     ]
 
 **The log** is CSV. Each entry has an id that no other has. Semicolons separate its areas, and other
-columns are ignored. Hours, in both files, have up to six decimal places.
+columns are ignored. Decimal hours, in both files, have up to six decimal places.
 
     id,hours,areas,signed,prior
     college,50,Wiring;Motors,yes,yes
@@ -53,6 +53,18 @@ columns are ignored. Hours, in both files, have up to six decimal places.
     week-2,24,Wiring,yes,no
     week-3,12,Wiring;Safety,yes,no
     week-4,40,Motors;Safety,no,no
+
+In the log, hours can also be **a time**: one or more digits, a colon, and exactly two digits from
+`00` to `59`. It's a length of time, so `37:45` is fine. One log may mix both forms.
+
+    id,hours,areas,signed,prior
+    mon,7:30,Wiring,yes,no
+    tue,7.5,Wiring,yes,no
+    wed,7:20,Wiring,yes,no
+
+A time is never rounded, so `7:30` shows as 7.5, and `7:20` as 7 1/3. `7.30` is a decimal, and means
+7.3. Anything else with a colon, such as `7:5` or `7:30:00`, is a mistake in the file. The
+requirements take only decimals.
 
 ## The plan
 
@@ -107,6 +119,9 @@ entry's `shares`, and `audit.qualifies()` is the verdict. `plan.targets` has eac
 if every entry is signed. These hours are exact fractions, which print as 7.25 or 7 1/3, and have
 `to_float()`.
 
+An `Entry` has decimal `hours`, and may also have `minutes`, from 0 to 59, which add to them. So
+`7:20` is `hours: 7, minutes: 20`, and `entry.length()` is the two together, as a fraction.
+
 ## The method
 
 Caps that span subareas make this more than a flow through a network, so it's solved as a linear
@@ -133,7 +148,7 @@ A plan for 200 requirements and 20,000 entries takes about 45 s.
 
 The claims to read are on `audit` and `plan` in src/auditor.stet, and in src/promises.stet. They use
 the rules as src/rules.stet states them, and start from the requirements and entries that the
-library is given.
+library is given. Those about a time in the log are in src/hours_cell.stet.
 
 **Proved:**
 - The tree has the names, hours, caps, exclusive marks and nesting that the office wrote.
@@ -141,6 +156,10 @@ library is given.
   blank or repeated, or an area is unknown.
 - Two orders of the same log are both refused, or get identical audits.
 - An audit lists every entry exactly once, unchanged.
+- An entry's length is exactly its hours and its minutes.
+- The reader of a time accepts just the form above, up to the largest entry allowed, and gives
+  exactly the time that's written. Getting a cell to it, and its answer into an entry, is only
+  tested.
 - Each requirement's counted hours and cap used are the exact sums of the shares, and the totals are
   the exact sums of the standings. That includes adding and comparing fractions of any size.
 - A trainee qualifies just when their shares add up to all the hours of every requirement.
@@ -178,6 +197,8 @@ that breaks one of these gets past the check:
   same "At least", to qualify with the plan's hours, and not to if any move up from a subarea. The
   total has to be 0 just when the audit qualifies. test/plan.sh adds a plan's hours to a log of
   2,000 entries, and has the report confirm that they're enough.
+- That `7:30` gets the same report and plan as `7.5`, and so for other times, in generated logs.
+  test/times.sh adds up over 100,000 times to the last millionth of an hour.
 - That like entries are used up in the order of their ids, each row's depth, and which mistake a
   refusal names.
 - Dividing fractions, keeping them in lowest terms, and showing them as text or floats.
