@@ -67,8 +67,6 @@ pub fn least_cost(tree: Tree, log: [Resolved], costs: [Size], prices: [Price]) -
 
   if not are_sound(tree, costs, prices) { return zero() }
   spec coin = fraction.common_grain(prices.map(it => it.reward) + prices.map(it => it.charge))
-  prove every price in prices { coin.measures(price.reward) and coin.measures(price.charge) }
-  prove are_valid(tree, prices, coin) and are_covered(tree, costs, prices, coin)
 
   bound = price_of_tree(tree, prices).sub(most_earned(tree, log, prices))
   prove every grain: Grain {

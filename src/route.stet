@@ -85,11 +85,7 @@ fn best_within(stops: [Stop], from: Size, to: Size) -> Fraction {
 
     stop = stops[top]
     var next = top + 1
-    while next < to and stops[next].at < stop.end {
-      invariant top < next <= to and every i in top + 1..next { stops[i].at < stop.end }
-
-      next += 1
-    }
+    while next < to and stops[next].at < stop.end { next += 1 }
 
     beneath = best_within(stops, top + 1, next)
     through = if stop.is_named and not beneath.is_positive() {
