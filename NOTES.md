@@ -1,7 +1,11 @@
 # Notes
 
 ## Open questions about the spec
-None.
+- Programs that use the library should keep working as they're written, but `Entry` needed a new
+  field, `minutes`, to keep rules 6 and 7 for a time such as `0:20`. Building and reading an entry
+  work as before. A pattern that lists all five old fields now needs `..` at its end, and the
+  compiler says so. Does any program have one? Sparing it would take a second set of `Entry`,
+  `Outcome` and `Audit` types.
 
 ## Rules that must always hold
 1. I get as many required hours as the rules permit. A flexible entry is never wasted.

@@ -120,7 +120,8 @@ if every entry is signed. These hours are exact fractions, which print as 7.25 o
 `to_float()`.
 
 An `Entry` has decimal `hours`, and may also have `minutes`, from 0 to 59, which add to them. So
-`7:20` is `hours: 7, minutes: 20`, and `entry.length()` is the two together, as a fraction.
+`7:20` is `hours: 7, minutes: 20`, and `entry.length()` is the two together, as a fraction. A pattern
+that takes an `Entry` apart has to name `minutes` too, or end in `..`.
 
 ## The method
 
