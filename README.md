@@ -147,43 +147,45 @@ A plan for 200 requirements and 20,000 entries takes about 45 s.
 
 ## What's proved, checked and tested
 
-The claims to read are on `audit` and `plan` in src/auditor.stet, and in src/promises.stet. They use
-the rules as src/rules.stet states them, and start from the requirements and entries that the
-library is given. Those about a time in the log are in src/hours_cell.stet.
+The proofs cover the library's answers, and the reading of a time such as `7:30`. **The rest of the
+command is only tested:** that the hours, areas, exclusive marks, caps and signatures in the files
+reach the library, and that what's printed is its answer.
+
+The claims to read are on `audit` and `plan` in src/auditor.stet, and in src/promises.stet and
+src/hours_cell.stet. They use the rules as src/rules.stet states them.
 
 **Proved:**
-- The tree has the names, hours, caps, exclusive marks and nesting that the office wrote.
-- The library refuses requirements just if a name is blank or repeated, and a log just if an id is
-  blank or repeated, or an area is unknown.
-- Two orders of the same log are both refused, or get identical audits.
+- The tree has the names, hours, caps, exclusive marks and nesting that the library was given.
+- The library refuses requirements if a name is blank or repeated. It refuses an audit or a plan if
+  an entry's id is blank or repeated, or it names an unknown area. It refuses nothing else.
+- The order of the log changes nothing in an audit or a plan.
 - An audit lists every entry exactly once, unchanged.
 - An entry's length is exactly its hours and its minutes.
-- The reader of a time accepts just the form above, up to the largest entry allowed, and gives
-  exactly the time that's written. Getting a cell to it, and its answer into an entry, is only
-  tested.
-- Each requirement's counted hours and cap used are the exact sums of the shares, and the totals are
-  the exact sums of the standings. That includes adding and comparing fractions of any size.
-- A trainee qualifies just when their shares add up to all the hours of every requirement.
-- A plan is refused just when an audit is. Two orders of the same log get identical plans.
-- Unsigned entries change nothing in a plan's rows or its total. The total with every entry signed
-  is there just if some entry isn't.
+- Every time in the form above, up to `9223372036854:46`, is read exactly. Nothing else is read as a
+  time.
+- Each requirement's "Counted" and "Prior cap used" are exact sums of the allocated hours, and the
+  totals are exact sums over all areas and subareas, however large the numbers are.
+- A trainee qualifies if their allocated hours meet every requirement in full, and not otherwise.
+- Unsigned entries change nothing in a plan's rows or its total. "If every entry were signed" is
+  given if some entry is unsigned, and not otherwise.
 
-**Checked on every call,** which panics if the check fails. It's proved that no audit or plan
-that breaks one of these gets past the check:
+**Checked on every call.** If the check fails, the call panics and gives no answer. It's proved that
+no audit or plan that breaks one of these gets past the check:
 - Unsigned hours never count.
 - No hour counts toward two requirements that the office marked as exclusive, or toward parts of
-  two, except as NOTES.md allows for an ordinary area above an exclusive one.
+  two. But an ordinary area can share its exclusive subarea's hours, even if it's itself a part of
+  another exclusive area.
 - The prior credit that counts toward an area or anything beneath it, combined, is within its cap.
 - An entry gives no more hours than it has, and only to the areas that it names and those above
   them.
 - No allocation that keeps the rules, with caps counted as NOTES.md says, fills more, however finely
   it divides the hours. So if any would qualify the trainee, this one does.
-- With a plan's hours worked where it says, some lawful allocation of the signed entries and the new
-  hours meets every requirement. None does with fewer new hours, however finely they're divided.
+- Working a plan's hours where it says is enough to meet every requirement. No fewer new hours would
+  do, however finely they're divided, if each is logged under just one requirement.
 - Each "At least" is the fewest new hours there that could qualify the trainee, and the total with
   every entry signed is the fewest for that log.
-- No other way to qualify in as few hours has them less deep in the tree, adding up each hour's
-  depth. That a subarea's depth is one more than its area's is only tested.
+- Of the ways to qualify in the fewest hours, the plan has its hours highest in the tree, on
+  average. Working out how deep each subarea lies is only tested.
 
 **Only tested:**
 - That the solver finishes and passes the check. The proofs say nothing of a call that panics or
@@ -192,16 +194,15 @@ that breaks one of these gets past the check:
 - That src/rules.stet says what SPEC.md and NOTES.md mean. A separate model lists every way to use
   an hour in small cases. The check has to accept just those ways, and an audit has to fill exactly
   what the model can with divided hours, and at least what it can with whole ones.
-- That a share uses no cap that it doesn't need to, and counts toward every area that it can with
-  those caps, even a full one. The check would let it use more caps, or leave out a full area.
+- That an allocated hour uses no cap that it doesn't need to, and counts toward every area that it
+  can with those caps, even a full one. The check would let it use more caps, or leave out a full
+  area.
 - That the rules for a plan say what NOTES.md means. The model has to find the same totals and the
   same "At least", to qualify with the plan's hours, and not to if any move up from a subarea. The
   total has to be 0 just when the audit qualifies. test/plan.sh adds a plan's hours to a log of
   2,000 entries, and has the report confirm that they're enough.
 - That `7:30` gets the same report and plan as `7.5`, and so for other times, in generated logs.
   test/times.sh adds up over 100,000 times to the last millionth of an hour.
-- That like entries are used up in the order of their ids, each row's depth, and which mistake a
-  refusal names.
+- That entries that differ only in id and hours are used up in the order of their ids.
+- Which mistake a refusal names.
 - Dividing fractions, keeping them in lowest terms, and showing them as text or floats.
-- Reading the files, and printing the report, the plan and their numbers. So it's only tested that a
-  mark, a cap or a signature in a file reaches the library, and that what's printed is its answer.
