@@ -52,3 +52,69 @@ I ran each of these. Entries are signed. The first seven are as NOTES.md says.
 9. **Two other columns with one name refuse the log,** though README.md says that other columns are
    ignored. The header `id,hours,areas,signed,prior,note,note` gets "two columns have the same
    name, on line 1". Should it be accepted?
+
+## 2027-01-06, second review, at b22ad8b
+
+**One small bug,** in "Prior cap used". I found no wrong verdict, total of filled hours or plan.
+
+### The bug
+**Prior credit uses up a cap that it could do without.**
+
+    [{"name": "Wiring", "hours": 20}, {"name": "Safety", "hours": 10, "prior_cap": 4}]
+
+    id,hours,areas,signed,prior
+    week,10,Wiring;Safety,yes,no
+    college,10,Wiring;Safety,yes,yes
+
+- The right answer gives all of `college` to Wiring alone, and shows Safety's cap as "0 of 4", since
+  `week` already fills Safety. NOTES.md says that prior credit "uses no cap that it could do
+  without", and README.md that an hour "uses no cap that it doesn't need to".
+- The program counts 4 hours of `college` toward Safety too. It shows Safety with 14 counted of 10
+  required, and its cap as "4 of 4". So an office would think that no more prior credit could count
+  there. About one in ten of the generated cases below had such an hour.
+- If those sentences only mean "no cap beyond what the areas that it counts toward need, even full
+  ones", then the program keeps that rule, and it's the sentences that mislead.
+
+### What I tried
+- 10,000 generated cases of 8 to 35 requirements and up to 40 entries, checking the printed rows
+  against rules written for this review. The sums, exclusivity, caps and the order of like entries
+  held. Dropping unsigned entries changed no standing, repeating or reordering an entry's areas
+  changed no report, and reordering the requirements changed no total.
+- In each of those, adding the plan's hours to the log qualified the trainee. Moving a minute up a
+  level, or dropping one at the top, didn't. I tried up to three such moves in each.
+- About 100 odd cells, headers and JSON fields, such as `1,400`, non-ASCII digits, repeated keys,
+  nulls and other encodings. No number was misread. `signed` and `prior` also take `t`, `f`, `on`
+  and `off`, which NOTES.md doesn't list.
+- The builds from before and after times, on 4,681 short cells with no colon, and on 125 decimal
+  logs. The output, the messages and the exit codes were the same.
+- Library callers. 1,000 divisions of fractions, as text and as floats, agreed with Python's.
+  Entries saved as JSON before times still load.
+- 240 logs shaped like an office's, with up to 221 requirements, 2,000 entries and 30% prior credit.
+  The slowest report took 0.7 s, and the slowest plan 1.9 s.
+
+### For the owner to decide
+I ran each of these. Entries are signed, and the numbers go on from the list above.
+
+10. **A plan can ask for twice the hours that would do.** Ordinary A and B need 10 each, and the log
+    is empty. The plan says "Hours still to work: 20", but one entry of 10 for `A;B` qualifies the
+    trainee. README.md gives the assumption. Should the printed plan give it too?
+11. **Subareas can show more prior credit, added up, than their area's cap.** Electrical needs 10
+    and is capped at 10, and its ordinary subareas Wiring and Motors need 10 each. One prior entry
+    of 10 for `Wiring;Motors` qualifies the trainee. Is that what "combined" means in SPEC.md?
+12. **A tie can leave a requirement at 0 that could be finished.** Exclusive Wiring needs 100, and
+    exclusive Safety 10. An entry of 10 for `Safety;Wiring` all goes to Wiring. Should ties favor
+    finishing a requirement?
+13. **A forgotten area costs the trainee hours with no warning.** `mon,8,,yes,no` shows as "(not
+    used)", just as spare hours do, and the plan asks for those 8 again. Should it be pointed out?
+14. **A copied row counts twice if its id ends in a no-break space,** as text pasted from a web page
+    can. With 8 hours each, the report has two rows that both look like `mon`, and meets a
+    requirement of 16. Should U+00A0 be ignored around an id, as an ordinary space is?
+15. **Mixing times and decimals gives figures that are hard to use.** Against 2,000 hours, `7:20`
+    and `7.33` print "Short by 1985 101/300". That's exact. Would the office want a rounded one too?
+16. **A library program that prints an `Entry`, or writes one as JSON, has new output,** with
+    `minutes: 0` or `"minutes":0` at the end. As in point 1, TICKET.md says that such programs keep
+    working. Does anything depend on the old form?
+17. **A plan can take five minutes.** That was README.md's slowest kind of log, made by
+    `try 1 200 1000 10 8 1 1` in test/crowded.sh: 1,000 entries, all prior credit. The report took
+    177 s, the plan 205 s, and the plan with every twentieth entry unsigned 313 s, run at once on
+    four cores. Could an office have such a log?
