@@ -463,3 +463,47 @@ test "times get the same report and plan as their decimals" (rows: List<DrawnRow
     expect run_command("{command} times") == expected
   })
 }
+
+test "prior credit leaves a cap alone if worked hours fill its area" with scenarios {
+  requirements =
+    `[{"name": "Wiring", "hours": 20}, {"name": "Safety", "hours": 10, "prior_cap": 4}]`
+  entries = ["week,10,Wiring;Safety,yes,no", "college,10,Wiring;Safety,yes,yes"]
+  expected = """
+    Entry            Hours  Counts toward
+    college (prior)     10  Wiring
+    week                10  Wiring, Safety
+
+    Requirement  Required  Counted  Short  Prior cap used
+    Wiring             20       20      0
+    Safety             10       10      0          0 of 4
+
+    Filled 30 of 30 required hours. Every requirement is met.
+
+    """
+  expect_report(requirements, entries, expected)
+}
+
+test "prior credit gives up one subarea's cap, and keeps those that it needs" with scenarios {
+  requirements = """
+    [
+      \{"name": "Program", "hours": 30, "prior_cap": 20, "subareas": [
+        \{"name": "Wiring", "hours": 10, "prior_cap": 10},
+        \{"name": "Motors", "hours": 10, "prior_cap": 10}
+      ]}
+    ]
+    """
+  expected = """
+    Entry         Hours  Counts toward
+    navy (prior)     10  Program, Motors
+    week             20  Program, Wiring
+
+    Requirement  Required  Counted  Short  Prior cap used
+    Program            30       30      0        10 of 20
+      Wiring           10       20      0         0 of 10
+      Motors           10       10      0        10 of 10
+
+    Filled 50 of 50 required hours. Every requirement is met.
+
+    """
+  expect_report(requirements, ["week,20,Wiring,yes,no", "navy,10,Wiring;Motors,yes,yes"], expected)
+}
