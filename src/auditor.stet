@@ -95,6 +95,15 @@ pub fn audit(tree: Tree, log: [Entry]) -> Audit fails LogError {
   // No lawful allocation of the same entries fills more.
   claim if succeeds { rules.is_best(tree, result.outcomes) }
 
+  // No hour uses a cap that it could simply give up.
+  claim if succeeds {
+    every grain: Grain {
+      if rules.measures(grain, tree, result.outcomes) {
+        rules.needs_its_caps(tree, result.outcomes, grain)
+      }
+    }
+  }
+
   // No entry is lost, repeated or changed.
   claim if succeeds {
     is_permutation(result.outcomes.map(outcome => outcome.entry), log)

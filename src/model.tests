@@ -225,6 +225,31 @@ fn World.expect_lawful(self, result: Audit) {
     expect standing.cap_used == total(shares.filter(it => it.caps.has("{at}")), it => it.hours)
     expect not standing.cap_used.exceeds(@amount(area.cap else 0))
   }
+
+  @expect_caps_are_needed(result)
+}
+
+// Moves a sliver of each share to every way that uses only some of its caps, which may be to count
+// toward nothing. Some requirement has to come out shorter.
+fn World.expect_caps_are_needed(self, result: Audit) {
+  shares = result.outcomes.flat_map(outcome => outcome.shares)
+  counted = all_areas().map(at => total(shares.filter(it => it.toward.has("{at}")), it => it.hours))
+  for entry, outcome in result.outcomes {
+    for share in outcome.shares {
+      sliver = share.hours.mul(Fraction(1, 1_000_000_000_000))
+      for (toward, caps) in @ways(@log[entry]) {
+        if caps == indexes(share.caps) or not caps.all(at => share.caps.has("{at}")) { continue }
+        expect all_areas().any(at => {
+          change = one_if(toward.has(at)) - one_if(share.toward.has("{at}"))
+          @short(at, counted[at].add(sliver.times(change))).exceeds(@short(at, counted[at]))
+        })
+      }
+    }
+  }
+}
+
+fn World.short(self, at: Int, counted: Fraction) -> Fraction {
+  @amount(@areas[at].required).sub(counted).max(zero())
 }
 
 fn World.audit(self) -> Audit { audit(Tree(@requirements(none)), @entries()) }
@@ -266,6 +291,32 @@ test "the same holds in worlds where whole hours can't fill the most" {
     world.expect_lawful(result)
     expect result.filled() == world.most_filled()
     expect Fraction(world.least_shortfall_in_whole_hours()).exceeds(result.shortfall())
+  }
+}
+
+// Hours are plentiful and the caps are loose, so that many a cap could be used without need.
+fn World.with_plenty(seed: Int, steps_per_hour: Int) -> World {
+  var world = World(seed, steps_per_hour)
+  for edit area in world.areas { area.cap = area.cap.map(cap => cap * 4) }
+  for at, edit entry in world.log {
+    entry.hours *= 2
+    entry.prior = at > 0
+  }
+
+  world
+}
+
+test "with hours to spare, prior credit uses no cap that it could give up" (seed: Int) {
+  world = World.with_plenty(seed, each(1, 1_000_000))
+  result = world.audit()
+  world.expect_lawful(result)
+  expect result.filled() == world.most_filled()
+}
+
+test "the same holds in a fixed run of worlds with hours to spare" {
+  for seed in 0..1000 {
+    world = World.with_plenty(seed, 4)
+    world.expect_lawful(world.audit())
   }
 }
 

@@ -86,6 +86,29 @@ pub spec fn clash(tree: Tree, a: Int, b: Int) -> Bool {
     and (second.is_exclusive or not tree.covers(b, a))
 }
 
+// Returns true if no part of a share could give up a cap, and take no new one, without leaving some
+// requirement shorter. The other share may count toward any areas, or none.
+pub spec fn needs_its_caps(tree: Tree, outcomes: [Outcome], grain: Grain) -> Bool {
+  every outcome in outcomes {
+    every share in outcome.shares {
+      every other: Share {
+        if is_within_reach(tree, outcome.entry, other) and has_fewer_caps(other, share) {
+          any area in tree.areas {
+            share.toward.has(area.name)
+              and not other.toward.has(area.name)
+              and counted(outcomes, area.name, grain) <= grain.count(area.required)
+          }
+        }
+      }
+    }
+  }
+}
+
+pub spec fn has_fewer_caps(share: Share, than: Share) -> Bool {
+  (every name in share.caps { than.caps.has(name) })
+    and any name in than.caps { not share.caps.has(name) }
+}
+
 // Each requirement has a standing, whose hours are the sums of the shares.
 pub spec fn adds_up(tree: Tree, audit: Audit, grain: Grain) -> Bool {
   audit.standings.size == tree.areas.size and every at, area in tree.areas {
