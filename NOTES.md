@@ -19,7 +19,9 @@
 9. The order of my log changes nothing in the plan, and unsigned hours never shorten it.
 10. My report and my plan are the same whether an entry says `7:30` or `7.5`.
 11. A log with only decimal hours gets the answer that it did before times were allowed, and no
-    slower.
+    slower. Only rule 12 makes an exception.
+12. No prior hour of mine uses a cap that it could simply give up, and sparing a cap never costs me
+    a filled hour.
 
 ## Other rules
 - "Exclusive" is a mark on a requirement, and not a list of pairs. An hour counts toward at most one
@@ -50,7 +52,9 @@
 - An ordinary area above an exclusive subarea gets that subarea's hours, even inside another
   exclusive area.
 - Prior credit uses the caps on the way up from the area that it's credited through, even where
-  exclusivity keeps it from counting toward a capped area. It uses no cap that it could do without.
+  exclusivity keeps it from counting toward a capped area.
+- Prior hours that give up a cap keep as many of their areas as they can with the fewest caps. If
+  that's none, they're left unused.
 - Names and ids are compared exactly, apart from spaces around them in the CSV file. So a log can't
   name a requirement that has a semicolon in its name, or a space at either end. The command refuses
   such a name if a log would take it for other requirements, as with "Safety " beside "Safety".

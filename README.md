@@ -102,6 +102,11 @@ the log may be allocated afresh, so the plan need not match the report's Short c
   To cap the whole program, put everything under one area.
 - The total that's made as large as possible is the sum of every requirement's filled hours, areas
   and subareas alike. So if any allocation would qualify the trainee, this one does.
+- No part of a prior entry uses a cap that it could give up, by counting toward other areas, fewer
+  or none, without taking a new cap, moving any other hour or making any "Short" grow. Where it
+  could give up either of two caps, the choice is fixed and has no meaning.
+- **That isn't always the least use of caps.** Moving several entries' hours at once, or trading one
+  cap for another, might leave more room than "Prior cap used" shows.
 
 NOTES.md has the finer points.
 
@@ -127,9 +132,10 @@ that takes an `Entry` apart has to name `minutes` too, or end in `..`.
 
 Caps that span subareas make this more than a flow through a network, so it's solved as a linear
 program, with no rounding. In src/, uses.stet finds the best use of one hour, simplex.stet balances
-those uses, and allocation.stet hands the result out to the entries. None of that is trusted.
-tally.stet adds up the shares, verify.stet checks them against the rules, and bound.stet shows from
-the solver's prices that no allocation fills more, using a search of its own in route.stet.
+those uses, sparing.stet gives up the caps that they don't need, and allocation.stet hands the
+result out to the entries. None of that is trusted. tally.stet adds up the shares, verify.stet
+checks them against the rules, and bound.stet shows from the solver's prices that no allocation
+fills more, using a search of its own in route.stet.
 
 A log of 2,000 entries takes about 0.1 s. With 200 requirements and 100,000 entries that name up to
 three areas each, it takes about 10 s. It's slower if entries name dozens of areas each (up to two

@@ -4,6 +4,7 @@ import ./bound { Price }
 import ./fraction { Fraction }
 import ./requirements { Tree, exact }
 import ./simplex { Portion, Purchase }
+import ./sparing
 import ./uses { Layout, Reach }
 import ./work_log { Resolved }
 
@@ -36,12 +37,17 @@ pub fn allocate(tree: Tree, log: [Resolved], costs: [Size] = []) -> Allocation {
     rng.shuffle(edit pools)
   }
 
-  solution = simplex.solve(
+  var solution = simplex.solve(
     layout.rows,
     pools.map(pool => pool.hours),
     purchases,
     (pool, prices) => pools[pool].reach.best_use(tree, prices, skip_unpaid: is_plan),
   )
+
+  // A plan doesn't show the caps that it uses.
+  if not is_plan {
+    sparing.spare_caps(tree, layout, pools.map(pool => pool.reach), edit solution.portions)
+  }
 
   var parts = List.filled(log.size, List<Part>())
   for at, pool in pools {
