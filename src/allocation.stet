@@ -46,7 +46,8 @@ pub fn allocate(tree: Tree, log: [Resolved], costs: [Size] = []) -> Allocation {
 
   // A plan doesn't show the caps that it uses.
   if not is_plan {
-    sparing.spare_caps(tree, layout, pools.map(pool => pool.reach), edit solution.portions)
+    reaches = pools.map(pool => pool.reach)
+    solution.portions = sparing.spare_caps(tree, layout, reaches, take solution.portions)
   }
 
   var parts = List.filled(log.size, List<Part>())

@@ -106,6 +106,20 @@ test "prior credit that uses a subarea's cap counts toward it, if no other exclu
     == [Share { hours: Fraction(15), toward: ["electrical", "motors"], caps: ["motors"] }]
 }
 
+// Each entry can only leave its area by the sliver that the one before has just brought there.
+test "entries that take turns to give up their caps don't take a turn for each sliver" {
+  size = each(2, 3, 5)
+  step = each(1, size - 1)
+  ring = List.filled_by(size, at => exclusive("{at}", 1000, [capped(1000, area("in-{at}", 1))]))
+  log = List.filled_by(size, at => prior("{at}", 1000, "in-{at} {(at + step) % size}"))
+  tree = Tree([area("top", Hours.units(size * 1_000_000_000 + 1), ring)])
+  result = audit(tree, log + [worked("sliver", 0.000001, "0")])
+  expect result.qualifies()
+  for it in result.standings.filter(it => it.prior_cap is not none) {
+    expect not it.cap_used.exceeds(Fraction(1_000_001, 1_000_000))
+  }
+}
+
 // In whole hours, only two of these three can be filled.
 test "hours are divided where that fills more" {
   requirements = [

@@ -246,6 +246,12 @@ pub fn Fraction.div(self, divisor: Fraction) -> Fraction {
   @mul(reciprocal)
 }
 
+// Rounds down to a whole number.
+internal fn Fraction.floor(self) -> Fraction {
+  x = @widen()
+  reduce_large(divide(x.numerator, x.denominator).quotient, big.Integer.from_int(1))
+}
+
 // Returns the nearest float, for a chart or a percentage, or none if the number is too large.
 pub fn Fraction.to_float(self) -> F64? {
   x = @widen()

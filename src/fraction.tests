@@ -2,6 +2,7 @@ expect Fraction(1, 3).add(Fraction(1, 6)) == Fraction(1, 2)
 expect Fraction(1, 3).sub(Fraction(1, 2)) == Fraction(-1, 6)
 expect Fraction(2, 3).mul(Fraction(9, 4)) == Fraction(3, 2)
 expect Fraction(2, 3).div(Fraction(-4, 9)) == Fraction(-3, 2)
+expect [7, 6, 2, -1].map(n => "{Fraction(n, 3).floor()}") == ["2", "2", "0", "-1"]
 expect Fraction(0, 7) == zero()
 expect Fraction(-29, 4).to_float() == -7.25
 expect total([1, 2, 3], n => Fraction(1, n)) == Fraction(11, 6)
