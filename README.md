@@ -186,6 +186,7 @@ no audit or plan that breaks one of these gets past the check:
   them.
 - No allocation that keeps the rules, with caps counted as NOTES.md says, fills more, however finely
   it divides the hours. So if any would qualify the trainee, this one does.
+- No prior hour in an audit uses a cap that it could give up, as "How hours count" puts it.
 - Working a plan's hours where it says is enough to meet every requirement. No fewer new hours would
   do, however finely they're divided, if each is logged under just one requirement.
 - Each "At least" is the fewest new hours there that could qualify the trainee, and the total with
@@ -195,14 +196,14 @@ no audit or plan that breaks one of these gets past the check:
 
 **Only tested:**
 - That the solver finishes and passes the check. The proofs say nothing of a call that panics or
-  never ends. The tests try hours of any size, a log of 10,000 entries with no hour to spare, and
-  logs of equal entries that compete for many caps.
+  never ends. The tests try hours of any size, a log of 10,000 entries with no hour to spare, logs
+  of equal entries that compete for many caps, and entries that take turns to give up their caps.
 - That src/rules.stet says what SPEC.md and NOTES.md mean. A separate model lists every way to use
   an hour in small cases. The check has to accept just those ways, and an audit has to fill exactly
-  what the model can with divided hours, and at least what it can with whole ones.
-- That an allocated hour uses no cap that it doesn't need to, and counts toward every area that it
-  can with those caps, even a full one. The check would let it use more caps, or leave out a full
-  area.
+  what the model can with divided hours, and at least what it can with whole ones. Moving a sliver
+  of any share to fewer caps has to leave some requirement shorter.
+- That an allocated hour counts toward every area that it can with the caps that it uses, even a
+  full one. The check would let it leave out a full area.
 - That the rules for a plan say what NOTES.md means. The model has to find the same totals and the
   same "At least", to qualify with the plan's hours, and not to if any move up from a subarea. The
   total has to be 0 just when the audit qualifies. test/plan.sh adds a plan's hours to a log of

@@ -117,7 +117,9 @@ fn audit_resolved(tree: Tree, log: [Resolved]) -> Audit {
   claim rules.is_best(tree, result.outcomes)
   claim every grain: Grain {
     if rules.measures(grain, tree, result.outcomes) {
-      rules.is_lawful(tree, result.outcomes, grain) and rules.adds_up(tree, result, grain)
+      rules.is_lawful(tree, result.outcomes, grain)
+        and rules.adds_up(tree, result, grain)
+        and rules.needs_its_caps(tree, result.outcomes, grain)
     }
   }
 
@@ -127,6 +129,7 @@ fn audit_resolved(tree: Tree, log: [Resolved]) -> Audit {
   found = tally.add_up(tree, outcomes(tree, log, allocated.parts))
 
   if not verify.is_lawful(tree, found) { panic("the allocation breaks a rule") }
+  if not verify.needs_its_caps(tree, found) { panic("the allocation uses a cap without need") }
   if found.shortfall() != bound.least_shortfall(tree, log, allocated.prices) {
     panic("the allocation isn't shown to be the best")
   }

@@ -19,6 +19,75 @@ pub fn is_lawful(tree: Tree, audit: Audit) -> Bool {
     and audit.standings.all(it => it.prior_cap is not some(cap) or not it.cap_used.exceeds(cap))
 }
 
+// Returns true if each cap that a share uses is its only way to some area that has no hour to
+// spare.
+pub fn needs_its_caps(tree: Tree, audit: Audit) -> Bool {
+  claim every grain: Grain {
+    if result
+        and rules.measures(grain, tree, audit.outcomes)
+        and rules.adds_up(tree, audit, grain) {
+      rules.needs_its_caps(tree, audit.outcomes, grain)
+    }
+  }
+
+  has_surplus = audit.standings.map(it => it.counted.exceeds(it.required))
+  audit.outcomes.all(
+    outcome => outcome.shares.all(
+      share => share_needs_caps(tree, outcome.entry, share, has_surplus)
+    )
+  )
+}
+
+fn share_needs_caps(tree: Tree, entry: Entry, share: Share, has_surplus: [Bool]) -> Bool {
+  claim every other: Share {
+    if result and rules.is_within_reach(tree, entry, other) and rules.has_fewer_caps(other, share) {
+      any at, area in tree.areas {
+        share.toward.has(area.name)
+          and not other.toward.has(area.name)
+          and has_surplus.get(at) == false
+      }
+    }
+  }
+
+  if share.caps.is_empty() { return true }
+  if not entry.prior { return false }
+
+  through = tree.find_all(entry.areas).filter(at => uses_every_cap(tree, share, at))
+  needed = tree.find_all(share.toward).filter(at => not has_surplus[at])
+  share.caps.all(name => is_unavoidable(tree, entry, share, name, through, needed))
+}
+
+// Returns true if some needed area can only be reached from `through` by way of this area's cap.
+fn is_unavoidable(
+  tree: Tree,
+  entry: Entry,
+  share: Share,
+  name: Text,
+  through: [Size],
+  needed: [Size],
+) -> Bool {
+  proved require entry.prior
+  proved require every named in 0..tree.areas.size {
+    if rules.is_way_in(tree, entry, share, named) { through.has(named) }
+  }
+
+  proved require every at in needed { at < tree.areas.size }
+  claim every other: Share {
+    if result
+        and rules.is_within_reach(tree, entry, other)
+        and rules.has_fewer_caps(other, share)
+        and not other.caps.has(name) {
+      any at in needed { not other.toward.has(tree.areas[at].name) }
+    }
+  }
+
+  cap = tree.find(name) else return false
+  tree.areas[cap].prior_cap is not none
+    and needed.any(
+      area => through.all(named => not tree.contains(area, named) or tree.contains(cap, named))
+    )
+}
+
 // Returns true if the audit and the new work keep the rules, and together meet every requirement.
 pub fn is_enough(tree: Tree, audit: Audit, work: [Work]) -> Bool {
   claim every grain: Grain {

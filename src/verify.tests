@@ -62,6 +62,21 @@ test "a cap can be reached but not passed" {
   expect is_lawful(tree(), Audit { standings: [standing], outcomes: [] }) == (used == 3)
 }
 
+test "a cap has to be the only way to an area with no hour to spare" {
+  worked = each(5, 6)
+  outcomes: List<Outcome> = [
+    Outcome { entry: entry(), shares: [share(worked, ["wiring"])] },
+    Outcome { entry: entry(prior: true), shares: [share(3, ["wiring"], ["electrical", "wiring"])] },
+  ]
+  expect needs_its_caps(tree(), tally.add_up(tree(), outcomes)) == (worked == 5)
+}
+
+test "a cap isn't needed if the hour's areas lie elsewhere" {
+  caps: List<Text> = each(["electrical", "wiring"], ["safety"], ["welding"])
+  outcome = Outcome { entry: entry(prior: true), shares: [share(3, ["plumbing"], caps)] }
+  expect not needs_its_caps(tree(), tally.add_up(tree(), [outcome]))
+}
+
 test "new work has to keep the rules, and to make up all that's short" {
   audit = tally.add_up(tree(), [Outcome { entry: entry(), shares: [share(8, ["plumbing"])] }])
   expect is_enough(tree(), audit, [Work { under: 1, share: share(8, ["electrical", "wiring"]) }])
