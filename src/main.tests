@@ -507,3 +507,20 @@ test "prior credit gives up one subarea's cap, and keeps those that it needs" wi
     """
   expect_report(requirements, ["week,20,Wiring,yes,no", "navy,10,Wiring;Motors,yes,yes"], expected)
 }
+
+// The report and the plan both have to refuse the log.
+fn expect_refusal(log: Str, message: Str) {
+  with_tool(() => {
+    write_file("rules", `[{"name": "Wiring", "hours": 16}]`)
+    write_file("log", log)
+    expect run_command("rules log") == refusal(1, "log: {message}")
+    expect run_command("--plan rules log") == refusal(1, "log: {message}")
+  })
+}
+
+test "a copied row is refused, even if its id ends in a no-break space" with scenarios {
+  expect_refusal(
+    header + "mon,8,Wiring,yes,no\nmon\u{a0},8,Wiring,yes,no\n",
+    `two entries have the id "mon"`,
+  )
+}
