@@ -153,3 +153,31 @@ test "an entry that names a requirement counts toward just that one, or is refus
   audit = auditor.audit(tree, read_log(log.take_text())) catch _ { return }
   expect audit.standings.filter(it => it.counted.is_positive()).map(it => it.name) == [name]
 }
+
+// Unicode's White_Space, and then the two that have no width.
+const unseen =
+  "\t\n\u{b}\u{c}\r \u{85}\u{a0}\u{1680}\u{2000}\u{2001}\u{2002}\u{2003}\u{2004}\u{2005}\u{2006}"
+    + "\u{2007}\u{2008}\u{2009}\u{200a}\u{2028}\u{2029}\u{202f}\u{205f}\u{3000}\u{200b}\u{feff}"
+
+fn read_ids(ids: [Text]) -> List<Text> {
+  var log = csv.Writer.for_programs(',')
+  log.write_row(["id", "hours", "areas", "signed", "prior"])
+  for id in ids { log.write_row([id, "1", "a", "yes", "no"]) }
+  read_log(log.take_text()).map(entry => entry.id)
+}
+
+test "just the unseen characters are dropped, and only from around an id" {
+  for code in 0..=0xffff {
+    c = Char.of(u32(code)) else continue
+    written = "{c}a{c}b{c}"
+    expect read_ids([written]) == [if unseen.contains("{c}") { "a{c}b" } else { written }]
+  }
+}
+
+test "any mix of unseen characters around an id is ignored" (before: List<u8>, after: List<u8>) {
+  chars = unseen.char_list()
+  [left, right] = [before, after].map(
+    picks => picks.map(pick => "{chars[Int(pick) % chars.size]}").join("")
+  ) else panic("there are two")
+  expect read_ids([left + "Mon 1" + right, left + right]) == ["Mon 1", ""]
+}
