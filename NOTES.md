@@ -19,9 +19,10 @@
 9. The order of my log changes nothing in the plan, and unsigned hours never shorten it.
 10. My report and my plan are the same whether an entry says `7:30` or `7.5`.
 11. A log with only decimal hours gets the answer that it did before times were allowed, and no
-    slower. Only rule 12 makes an exception.
+    slower. Only rules 12 and 13 make exceptions.
 12. No prior hour of mine uses a cap that it could simply give up, and sparing a cap never costs me
     a filled hour.
+13. Each full row of my log is in the report under an id of its own, or the log is refused.
 
 ## Other rules
 - "Exclusive" is a mark on a requirement, and not a list of pairs. An hour counts toward at most one
@@ -55,9 +56,11 @@
   exclusivity keeps it from counting toward a capped area.
 - Prior hours that give up a cap keep as many of their areas as they can with the fewest caps. If
   that's none, they're left unused.
-- Names and ids are compared exactly, apart from spaces around them in the CSV file. So a log can't
+- Names are compared exactly, apart from ASCII spaces around them in the CSV file. So a log can't
   name a requirement that has a semicolon in its name, or a space at either end. The command refuses
   such a name if a log would take it for other requirements, as with "Safety " beside "Safety".
+- An id in the CSV file is blank if it has only the characters that are ignored around one. The
+  library takes ids just as they're given.
 - A blank or repeated name or id, an unknown area, negative hours or an unknown JSON field refuses
   the whole audit, even in an unsigned entry. An entry with no areas is accepted and never counts.
 - `signed` and `prior` take yes or no, true or false, y or n, or 1 or 0. A blank is refused.

@@ -54,6 +54,10 @@ columns are ignored. Decimal hours, in both files, have up to six decimal places
     week-3,12,Wiring;Safety,yes,no
     week-4,40,Motors;Safety,no,no
 
+Around **an id**, all Unicode white space, U+200B and U+FEFF are ignored. Ids are otherwise compared
+exactly, so two that only look alike both count, as with an invisible character in the middle of
+one, or an accent that's encoded in two ways.
+
 In the log, hours can also be **a time**: one or more digits, a colon, and exactly two digits from
 `00` to `59`. It's a length of time, so `37:45` is fine. One log may mix both forms.
 

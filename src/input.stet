@@ -1,6 +1,7 @@
 // Reads the command's files: the requirements as JSON, and the work log as CSV.
 import csv
 import json
+import unicode
 import ./auditor { Entry, Requirement, Tree }
 import ./hours_cell { HoursCell }
 
@@ -40,7 +41,7 @@ pub fn read_log(text: Str) -> List<Entry> {
   entries.reserve(rows.size)
   for row in take rows {
     entries.push(Entry {
-      id: take row.id,
+      id: read_id(row.id),
       hours: row.hours.hours,
       minutes: row.hours.minutes,
       areas: read_areas(row.areas),
@@ -50,6 +51,12 @@ pub fn read_log(text: Str) -> List<Entry> {
   }
 
   entries
+}
+
+// Text that's pasted from a web page can bring characters that don't show, and a copied row would
+// then pass for a new one.
+fn read_id(cell: Str) -> Text {
+  unicode.trim_where(cell, c => c.is_space() or c is '\u{200b}' | '\u{feff}')
 }
 
 fn read_areas(cell: Str) -> List<Text> {
