@@ -524,3 +524,35 @@ test "a copied row is refused, even if its id ends in a no-break space" with sce
     `two entries have the id "mon"`,
   )
 }
+
+test "ditto marks that join rows are refused" with scenarios {
+  (log, line) = each(
+    (
+      """
+        id,hours,areas,signed,prior,note
+        mon,1,Wiring,yes,no,wire
+        tue,2,Wiring,yes,no,"
+        wed,3,Wiring,yes,no,"
+
+        """,
+      3,
+    ),
+    (
+      """
+        id,site,hours,areas,signed,prior
+        mon,Depot,1,Wiring,yes,no
+        tue,Mill,2,Wiring,yes,no
+        wed,",3,Wiring,no,no
+        thu,Mill,4,Wiring,yes,no
+        fri,",5,Wiring,yes,no
+
+        """,
+      4,
+    ),
+  )
+  expect_refusal(
+    log,
+    "a cell has a line break and enough commas for a whole row, on line {line}"
+      + " (a stray quote may have joined rows)",
+  )
+}
