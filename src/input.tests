@@ -181,3 +181,54 @@ test "any mix of unseen characters around an id is ignored" (before: List<u8>, a
   ) else panic("there are two")
   expect read_ids([left + "Mon 1" + right, left + right]) == ["Mon 1", ""]
 }
+
+type Column = Int where 0 <= it < 7
+type Dittos = List<Column?> where it.size <= 6
+
+// Each row may have a lone quote in place of any one cell.
+test "each row is read under its own id, or the log is refused" (dittos: Dittos, usual: Column) {
+  (ending, is_in_line) = (each("\n", "\r\n"), each(true, false))
+  var text = "site,id,hours,areas,signed,prior,note{ending}"
+  for at, ditto in dittos {
+    var cells: List<Text> = ["mill", "{at}", "1", "a", "yes", "no", ""]
+    if ditto is some(column) {
+      cells[if is_in_line { usual } else { column }] = "\""
+    }
+
+    text.add(cells.join(",") + ending)
+  }
+
+  log = read_log(text) catch _ {
+    expect dittos.any(it => it is not none)
+    return
+  }
+
+  expect log.map(entry => entry.id) == List.filled_by(dittos.size, at => "{at}")
+}
+
+// Returns the line that a log is refused for, if that's for a cell that may have joined rows.
+fn joined_line(rows: [List<Text>]) -> Int? {
+  var log = csv.Writer.for_programs(',')
+  for row in rows { log.write_row(row) }
+  _ = read_log("\n" + log.take_text()) catch e {
+    (start, rest) = "{e}".cut_text(" (a stray quote may have joined rows)")
+    return if rest is none { none } else { (try start.words().last()).to_int() }
+  }
+
+  none
+}
+
+test "any cell is refused if it has both a line break and a row's commas, and not otherwise" {
+  (commas, line_break) = (each(0, 5, 6, 7), each("", "\n", "\r\n", "\r"))
+  (row, column) = (each(0, 2), each(0..7))
+  var rows: List<List<Text>> = [
+    ["site", "id", "hours", "areas", "signed", "prior", "note"],
+    ["mill", "1", "1", "a", "yes", "no", "two\nlines"],
+    ["mill", "2", "1", "a", "yes", "no", ""],
+  ]
+  rows[row][column] = ",".repeat(commas) + line_break
+
+  // The log begins with a blank line.
+  line = if row == 0 { 2 } else { 5 }
+  expect joined_line(rows) == if commas >= 6 and line_break != "" { line } else { none }
+}
