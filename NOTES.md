@@ -63,6 +63,8 @@
   library takes ids just as they're given.
 - A blank or repeated name or id, an unknown area, negative hours or an unknown JSON field refuses
   the whole audit, even in an unsigned entry. An entry with no areas is accepted and never counts.
+- The rule on cells that may have joined rows covers the header and the ignored columns, and takes
+  a lone CR for a line break. Such a cell is reported ahead of a bad value on an earlier line.
 - `signed` and `prior` take yes or no, true or false, y or n, or 1 or 0. A blank is refused.
 - A time in the log is exact, even where no decimal is. So `0:20` shows as 1/3, and three such
   entries make just one hour.

@@ -58,6 +58,10 @@ Around **an id**, all Unicode white space, U+200B and U+FEFF are ignored. Ids ar
 exactly, so two that only look alike both count, as with an invisible character in the middle of
 one, or an accent that's encoded in two ways.
 
+**A cell may have several lines,** unless it also has enough commas for a whole row, which is one
+fewer than the number of columns. That's a mistake in the file, since a stray quote, such as a ditto
+mark, may have joined rows. The message gives the line where the cell's row begins.
+
 In the log, hours can also be **a time**: one or more digits, a colon, and exactly two digits from
 `00` to `59`. It's a length of time, so `37:45` is fine. One log may mix both forms.
 

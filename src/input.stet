@@ -36,6 +36,8 @@ data Row { id: Text, hours: HoursCell, areas: Text, signed: Bool, prior: Bool }
 Row is csv.Csv
 
 pub fn read_log(text: Str) -> List<Entry> {
+  if find_joined_rows(text) is some(line) { fail JoinedRows { line } }
+
   rows = csv.decode<Row>(text, ',', csv.RecordOptions { trim_cells: true })
   var entries = List<Entry>()
   entries.reserve(rows.size)
@@ -51,6 +53,33 @@ pub fn read_log(text: Str) -> List<Entry> {
   }
 
   entries
+}
+
+// The line where a row begins that may have swallowed others.
+pub data JoinedRows { line: Size }
+
+pub JoinedRows is Shown {
+  fn text(self) -> Text {
+    "a cell has a line break and enough commas for a whole row, on line {@line}"
+      + " (a stray quote may have joined rows)"
+  }
+}
+
+// Two ditto marks are valid CSV, and make one cell of all the rows between them.
+fn find_joined_rows(text: Str) -> Size? {
+  if not text.has('"') { return none }
+
+  // If the text isn't CSV, decoding it will say so.
+  var reader = csv.reader(text, ','), columns: Size? = none
+  while reader.next() catch _ { false } {
+    width = columns else reader.row.size
+    columns = width
+    if reader.row.any(cell => (cell.has('\n') or cell.has('\r')) and cell.count(",") >= width - 1) {
+      return reader.line
+    }
+  }
+
+  none
 }
 
 // Text that's pasted from a web page can bring characters that don't show, and a copied row would
