@@ -556,3 +556,32 @@ test "ditto marks that join rows are refused" with scenarios {
       + " (a stray quote may have joined rows)",
   )
 }
+
+test "two other columns may have one name" with scenarios {
+  log = "id,hours,areas,signed,prior,note,note\n"
+    + "\u{200b}mon \u{a0},8,Wiring,yes,no,\"Pulled wire, bent conduit\nand swept up\",dry\n"
+    + "tue\u{202f},7:30,Wiring,yes,no,\"a, b, c, d, e, f, g\",wet\n"
+  with_tool(() => {
+    write_file("rules", `[{"name": "Wiring", "hours": 16}]`)
+    write_file("log", log)
+    expect run_command("rules log").stdout == """
+      Entry  Hours  Counts toward
+      mon        8  Wiring
+      tue      7.5  Wiring
+
+      Requirement  Required  Counted  Short  Prior cap used
+      Wiring             16     15.5    0.5
+
+      Filled 15.5 of 16 required hours. Short by 0.5.
+
+      """
+    expect run_command("--plan rules log").stdout.ends_with("Hours still to work: 0.5.\n")
+  })
+}
+
+test "a column that's read may not be repeated" with scenarios {
+  expect_refusal(
+    "id,hours,areas,signed,prior,hours\nmon,8,Wiring,yes,no,16\n",
+    "two columns have the same name, on line 1",
+  )
+}
