@@ -232,3 +232,41 @@ test "any cell is refused if it has both a line break and a row's commas, and no
   line = if row == 0 { 2 } else { 5 }
   expect joined_line(rows) == if commas >= 6 and line_break != "" { line } else { none }
 }
+
+table Heading | text: Str {
+  note        | "note"
+  padded_note | " note"
+  blank       | ""
+  space       | " "
+  capital_id  | "ID"
+  id          | "id"
+  hours       | "hours"
+  areas       | " areas\t"
+  signed      | "signed"
+  prior       | "prior"
+}
+
+type Extras = List<(Heading, u8)> where it.size <= 4
+
+test "extra columns change nothing, unless they repeat one that's read" (extras: Extras) {
+  five: List<Text> = ["id", "hours", "areas", "signed", "prior"]
+  var names = copy five, cells: List<Text> = ["mon", "8", "a", "yes", "no"]
+  for (heading, place) in extras {
+    at = Int(place) % (names.size + 1)
+    names.insert(at, heading.text)
+    cells.insert(at, "1")
+  }
+
+  text = "\n{names.join(",")}\n{cells.join(",")}\n"
+  if extras.any(it => five.has("{it.0.text.trim()}")) {
+    expect read_log(text) fails csv.ParseError { line: 2, kind: :duplicate_column }
+  } else {
+    expect read_log(text)
+      == [Entry { id: "mon", hours: 8, areas: ["a"], signed: true, prior: false }]
+  }
+}
+
+test "a row may be of any length" {
+  note = "x".repeat(2_000_000)
+  expect read_log("id,hours,areas,signed,prior,note\n1,8,a,yes,no,{note}\n").size == 1
+}
