@@ -45,7 +45,8 @@ also have `subareas`, `"exclusive": true` and a `prior_cap`.
     ]
 
 **The log** is CSV. Each entry has an id that no other has. Semicolons separate its areas, and other
-columns are ignored. Decimal hours, in both files, have up to six decimal places.
+columns are ignored, even if they share a name. Repeating one of the five below is a mistake in the
+file. Decimal hours, in both files, have up to six decimal places.
 
     id,hours,areas,signed,prior
     college,50,Wiring;Motors,yes,yes

@@ -1,6 +1,7 @@
 // Reads the command's files: the requirements as JSON, and the work log as CSV.
 import csv
 import json
+import system
 import unicode
 import ./auditor { Entry, Requirement, Tree }
 import ./hours_cell { HoursCell }
@@ -35,10 +36,12 @@ data Row { id: Text, hours: HoursCell, areas: Text, signed: Bool, prior: Bool }
 
 Row is csv.Csv
 
+const padding = ascii_set(" \t")  // What `trim_cells` drops.
+
 pub fn read_log(text: Str) -> List<Entry> {
   if find_joined_rows(text) is some(line) { fail JoinedRows { line } }
 
-  rows = csv.decode<Row>(text, ',', csv.RecordOptions { trim_cells: true })
+  rows = read_rows(text)
   var entries = List<Entry>()
   entries.reserve(rows.size)
   for row in take rows {
@@ -53,6 +56,30 @@ pub fn read_log(text: Str) -> List<Entry> {
   }
 
   entries
+}
+
+// Only a column that's ignored may be repeated.
+fn read_rows(text: Str) -> List<Row> {
+  var header = csv.reader(text, ',')
+  _ = header.next()
+  for name in csv.column_names<Row>() {
+    if header.row.count(heading => heading.trim_chars(padding) == name) > 1 {
+      fail csv.ParseError { line: header.line, kind: :duplicate_column }
+    }
+  }
+
+  // The reader that allows repeats is less exact about a misplaced quote, so it's the second
+  // choice.
+  records = csv.RecordOptions { trim_cells: true }
+  names = header.row.filter(heading => not heading.is_empty())
+  if Set.of(names).size == names.size { return csv.decode<Row>(text, ',', records) }
+
+  options = csv.Options {
+    header_rules: csv.HeaderRules { duplicate_names: :first },
+    max_row_bytes: system.no_limit,
+  }
+
+  csv.decode_with<Row>(text, options, records: records)
 }
 
 // The line where a row begins that may have swallowed others.

@@ -47,6 +47,8 @@ test "a mistake in the log is refused" {
   expect row_error("1,8,a,yes,") == "prior: is empty, but must be true or false, on line 2"
   expect row_error("1,8,a,b,yes,no")
     == "a row has a different number of cells than the header, on line 2"
+  expect row_error("1,8,5\" pipe,yes,no")
+    .starts_with("an unquoted cell contains a quote, on line 2")
   expect read_log("id,hours,areas,prior\n") fails csv.RecordError { column: "signed", .. }
 }
 
@@ -268,5 +270,6 @@ test "extra columns change nothing, unless they repeat one that's read" (extras:
 
 test "a row may be of any length" {
   note = "x".repeat(2_000_000)
-  expect read_log("id,hours,areas,signed,prior,note\n1,8,a,yes,no,{note}\n").size == 1
+  other = each("site", "note")
+  expect read_log("id,hours,areas,signed,prior,note,{other}\n1,8,a,yes,no,{note},\n").size == 1
 }
