@@ -585,3 +585,22 @@ test "a column that's read may not be repeated" with scenarios {
     "two columns have the same name, on line 1",
   )
 }
+
+test "a signed entry that names no area says so" with scenarios {
+  entries = ["mon,8,,yes,no", "tue,10,Wiring,yes,no", "wed,4,,no,no", "navy,6, ; ,yes,yes"]
+  expected = """
+    Entry         Hours  Counts toward
+    mon               8  (no area)
+    navy (prior)      6  (no area)
+    tue               8  Wiring
+    tue               2  (not used)
+    wed               4  (unsigned)
+
+    Requirement  Required  Counted  Short  Prior cap used
+    Wiring              8        8      0
+
+    Filled 8 of 8 required hours. Every requirement is met.
+
+    """
+  expect_report(`[{"name": "Wiring", "hours": 8}]`, entries, expected)
+}
