@@ -366,7 +366,13 @@ fn World.entry_rows(self, at: Int, shares: [Share]) -> List<List<Text>> {
 
   left = Fraction(entry.hours).sub(total(shares, it => it.hours))
   if left != zero() or entry.hours == 0 {
-    rows.push([label, "{left}", if entry.signed { "(not used)" } else { "(unsigned)" }])
+    reason = match (entry.signed, entry.named.size) {
+      (false, _) => "(unsigned)"
+      (true, 0) => "(no area)"
+      else => "(not used)"
+    }
+
+    rows.push([label, "{left}", reason])
   }
 
   rows
@@ -374,7 +380,8 @@ fn World.entry_rows(self, at: Int, shares: [Share]) -> List<List<Text>> {
 
 // Every number is worked out again from the world and the shares, and none from the standings.
 test "the report shows where the hours went, and what they add up to" (seed: Int) {
-  world = World(seed)
+  var world = World(seed)
+  if each(false, true) { world.log[seed.floor_mod(world.log.size)].named.clear() }
   result = world.audit()
   [allocation, standings, summary] =
     report.text(result).split_text("\n\n").list() else panic("a report has three parts")
