@@ -27,6 +27,9 @@ the hours that are still to be worked.
 
     Filled 215.5 of 240 required hours. Short by 24.5.
 
+Hours that count toward nothing show as "(unsigned)", as "(no area)" if their entry is signed but
+names no area, and otherwise as "(not used)".
+
 It exits with 0 after a report or a plan, whether or not the trainee qualifies, with 1 for a mistake
 in a file, with 2 for a wrong argument or a file that can't be read, and with 3 if output was lost.
 

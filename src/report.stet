@@ -1,6 +1,6 @@
 // Lays out an audit or a plan for people to read.
 import unicode
-import ./auditor { Audit, Outcome, Plan, Standing }
+import ./auditor { Audit, Entry, Outcome, Plan, Standing }
 
 pub fn text(audit: Audit) -> Text {
   allocation = format_table(
@@ -50,11 +50,14 @@ fn outcome_rows(outcome: Outcome) -> List<List<Text>> {
   for share in outcome.shares { rows.push([label, "{share.hours}", share.toward.join(", ")]) }
 
   unused = outcome.unused()
-  if unused.is_positive() or rows.is_empty() {
-    rows.push([label, "{unused}", if entry.signed { "(not used)" } else { "(unsigned)" }])
-  }
+  if unused.is_positive() or rows.is_empty() { rows.push([label, "{unused}", why_unused(entry)]) }
 
   rows
+}
+
+fn why_unused(entry: Entry) -> Str {
+  if not entry.signed { return "(unsigned)" }
+  if entry.areas.is_empty() { "(no area)" } else { "(not used)" }
 }
 
 fn standing_row(standing: Standing) -> List<Text> {
