@@ -1,11 +1,10 @@
 # Notes
 
 ## Open questions about the spec
-- Programs that use the library should keep working as they're written, but `Entry` needed a new
-  field, `minutes`, to keep rules 6 and 7 for a time such as `0:20`. Building and reading an entry
-  work as before. A pattern that lists all five old fields now needs `..` at its end, and the
-  compiler says so. Does any program have one? Sparing it would take a second set of `Entry`,
-  `Outcome` and `Audit` types.
+- Rule 13 has one gap that the rule on joined rows leaves. A stray quote in the header can pair with
+  one in an earlier column of the last row, which makes the whole file one wider header. If that
+  cell has too few commas for such a row, the log is accepted with no entries. Should a header that
+  has a line break be refused if no row follows it?
 
 ## Rules that must always hold
 1. I get as many required hours as the rules permit. A flexible entry is never wasted.
@@ -19,7 +18,8 @@
 9. The order of my log changes nothing in the plan, and unsigned hours never shorten it.
 10. My report and my plan are the same whether an entry says `7:30` or `7.5`.
 11. A log with only decimal hours gets the answer that it did before times were allowed, and no
-    slower. Only rules 12 and 13 make exceptions.
+    slower. This gives way to five things, and no others: caps that are spared, what's ignored around
+    an id, cells that may have joined rows, other columns that share a name, and "(no area)".
 12. No prior hour of mine uses a cap that it could simply give up, and sparing a cap never costs me
     a filled hour.
 13. Each full row of my log is in the report under an id of its own, or the log is refused.
@@ -65,7 +65,8 @@
   the whole audit, even in an unsigned entry. An entry with no areas is accepted and never counts.
 - The rule on cells that may have joined rows covers the header and the ignored columns, and takes
   a lone CR for a line break. Such a cell is reported ahead of a bad value on an earlier line.
-- `signed` and `prior` take yes or no, true or false, y or n, or 1 or 0. A blank is refused.
+- `signed` and `prior` take yes or no, true or false, on or off, y or n, t or f, or 1 or 0. A blank
+  is refused.
 - A time in the log is exact, even where no decimal is. So `0:20` shows as 1/3, and three such
   entries make just one hour.
 - An entry in the log has at most 9223372036854.775807 hours, so the longest time is

@@ -223,5 +223,7 @@ no audit or plan that breaks one of these gets past the check:
 - That `7:30` gets the same report and plan as `7.5`, and so for other times, in generated logs.
   test/times.sh adds up over 100,000 times to the last millionth of an hour.
 - That entries that differ only in id and hours are used up in the order of their ids.
+- That each full row of the log is read under its own id, or the log is refused. The tests try
+  unseen characters around an id, lone quotes in any cells of its rows, and extra columns.
 - Which mistake a refusal names.
 - Dividing fractions, keeping them in lowest terms, and showing them as text or floats.

@@ -120,7 +120,8 @@ test "hours with no colon are read as they were before times" {
 }
 
 test "each spelling of yes and no is read, for signed and for prior" {
-  (yes, no) = each(("yes", "no"), ("true", "false"), ("y", "n"), ("1", "0"))
+  (yes, no) =
+    each(("yes", "no"), ("true", "false"), ("on", "off"), ("y", "n"), ("t", "f"), ("1", "0"))
   log = read_log("id,hours,areas,signed,prior\n1,8,a,{yes},{no}\n2,8,a,{no},{yes}\n")
   expect log.map(entry => (entry.signed, entry.prior)) == [(true, false), (false, true)]
 }
