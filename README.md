@@ -225,5 +225,6 @@ no audit or plan that breaks one of these gets past the check:
 - That entries that differ only in id and hours are used up in the order of their ids.
 - That each full row of the log is read under its own id, or the log is refused. The tests try
   unseen characters around an id, lone quotes in any cells of its rows, and extra columns.
+  NOTES.md asks about one exception, which takes a stray quote in the header.
 - Which mistake a refusal names.
 - Dividing fractions, keeping them in lowest terms, and showing them as text or floats.
