@@ -1,11 +1,5 @@
 # Notes
 
-## Open questions about the spec
-- Rule 13 has one gap that the rule on joined rows leaves. A stray quote in the header can pair with
-  one in an earlier column of the last row, which makes the whole file one wider header. If that
-  cell has too few commas for such a row, the log is accepted with no entries. Should a header that
-  has a line break be refused if no row follows it?
-
 ## Rules that must always hold
 1. I get as many required hours as the rules permit. A flexible entry is never wasted.
 2. The order of my log changes nothing.
@@ -22,7 +16,8 @@
     an id, cells that may have joined rows, other columns that share a name, and "(no area)".
 12. No prior hour of mine uses a cap that it could simply give up, and sparing a cap never costs me
     a filled hour.
-13. Each full row of my log is in the report under an id of its own, or the log is refused.
+13. Each full row of my log is in the report under an id of its own, or the log is refused. The one
+    exception is rows that a stray quote has made a part of the header, as README.md describes.
 
 ## Other rules
 - "Exclusive" is a mark on a requirement, and not a list of pairs. An hour counts toward at most one

@@ -66,6 +66,10 @@ one, or an accent that's encoded in two ways.
 fewer than the number of columns. That's a mistake in the file, since a stray quote, such as a ditto
 mark, may have joined rows. The message gives the line where the cell's row begins.
 
+**A header with a line break and no rows is accepted,** since a new trainee's sheet with a wrapped
+heading looks just like that. So if a stray quote in the header pairs with one in an earlier column
+of the last row, the whole file can be read as one wide header, and the report has no entries.
+
 In the log, hours can also be **a time**: one or more digits, a colon, and exactly two digits from
 `00` to `59`. It's a length of time, so `37:45` is fine. One log may mix both forms.
 
@@ -225,6 +229,6 @@ no audit or plan that breaks one of these gets past the check:
 - That entries that differ only in id and hours are used up in the order of their ids.
 - That each full row of the log is read under its own id, or the log is refused. The tests try
   unseen characters around an id, lone quotes in any cells of its rows, and extra columns.
-  NOTES.md asks about one exception, which takes a stray quote in the header.
+  The one exception, which takes a stray quote in the header, is described above.
 - Which mistake a refusal names.
 - Dividing fractions, keeping them in lowest terms, and showing them as text or floats.
