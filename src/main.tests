@@ -1,20 +1,11 @@
 // These tests run the real main on a simulated machine.
 import server/scenarios { CommandResult, run_command, start_command, write_file }
+import ./command {
+  example_log, example_requirements, expect_output, expect_refusal, header, refusal, with_tool,
+}
 
-const example_requirements: Str = embed "../example/requirements.json"
-const example_log: Str = embed "../example/log.csv"
 const example_report: Str = embed "../example/report.txt"
 const example_plan: Str = embed "../example/plan.txt"
-const header = "id,hours,areas,signed,prior\n"
-
-fn with_tool(scene: fn()) {
-  files = [("rules", example_requirements), ("log", example_log)]
-  scenarios.run(main, autostart: false, files: files.map(x => (x.0, x.1.bytes)), scene)
-}
-
-fn refusal(exit_code: u8, message: Str) -> CommandResult {
-  CommandResult { exit_code, stderr: "audit: {message}\n" }
-}
 
 test "the example" with scenarios {
   with_tool(() => {
@@ -106,14 +97,6 @@ test "the example's plan" with scenarios {
   })
 }
 
-fn expect_plan(requirements: Str, entries: [Str], expected: Str) {
-  with_tool(() => {
-    write_file("rules", requirements)
-    write_file("log", header + entries.join("\n"))
-    expect run_command("--plan rules log") == CommandResult { stdout: expected }
-  })
-}
-
 test "a plan for an empty log leaves the rest of each area free" with scenarios {
   requirements = """
     [
@@ -142,7 +125,7 @@ test "a plan for an empty log leaves the rest of each area free" with scenarios 
     Hours still to work: 2000.
 
     """
-  expect_plan(requirements, [], expected)
+  expect_output("--plan rules log", requirements, [], expected)
 }
 
 test "a plan may allocate the log afresh" with scenarios {
@@ -163,7 +146,7 @@ test "a plan may allocate the log afresh" with scenarios {
     Hours still to work: 90.
 
     """
-  expect_plan(requirements, ["week-1,10,Wiring;Safety,yes,no"], expected)
+  expect_output("--plan rules log", requirements, ["week-1,10,Wiring;Safety,yes,no"], expected)
 }
 
 test "signed prior credit would still be under its cap" with scenarios {
@@ -185,7 +168,12 @@ test "signed prior credit would still be under its cap" with scenarios {
     If every entry were signed: 70.
 
     """
-  expect_plan(requirements, ["college,20,Wiring,yes,yes", "navy,50,Motors,no,yes"], expected)
+  expect_output(
+    "--plan rules log",
+    requirements,
+    ["college,20,Wiring,yes,yes", "navy,50,Motors,no,yes"],
+    expected,
+  )
 }
 
 test "a plan gives an exclusive area hours apart from its exclusive subareas'" with scenarios {
@@ -206,7 +194,12 @@ test "a plan gives an exclusive area hours apart from its exclusive subareas'" w
     Hours still to work: 10.000001.
 
     """
-  expect_plan(requirements, ["mon,5,Wiring,yes,no", "tue,4.999999,Motors,yes,no"], expected)
+  expect_output(
+    "--plan rules log",
+    requirements,
+    ["mon,5,Wiring,yes,no", "tue,4.999999,Motors,yes,no"],
+    expected,
+  )
 }
 
 test "a plan spends a cap on the prior credit that fills the most" with scenarios {
@@ -229,7 +222,8 @@ test "a plan spends a cap on the prior credit that fills the most" with scenario
     Hours still to work: 10.
 
     """
-  expect_plan(
+  expect_output(
+    "--plan rules log",
     requirements,
     ["college,10,Wiring,yes,yes", "navy,10,Motors;Safety,yes,yes"],
     expected,
@@ -252,7 +246,8 @@ test "a trainee who qualifies has nothing to work" with scenarios {
     If every entry were signed: 0.
 
     """
-  expect_plan(
+  expect_output(
+    "--plan rules log",
     requirements,
     ["mon,8,Wiring;Motors,yes,no", "tue,8,Wiring,yes,no", "wed,8,Motors,no,no"],
     expected,
@@ -260,7 +255,12 @@ test "a trainee who qualifies has nothing to work" with scenarios {
 }
 
 test "an empty list of requirements has 0 hours to work" with scenarios {
-  expect_plan("[]", [], "Requirement  To work  At least\n\nHours still to work: 0.\n")
+  expect_output(
+    "--plan rules log",
+    "[]",
+    [],
+    "Requirement  To work  At least\n\nHours still to work: 0.\n",
+  )
 }
 
 test "a plan refuses an unknown area, even in an unsigned entry" with scenarios {
@@ -280,14 +280,6 @@ test "a plan refuses just what the report does" (position: u16, new_byte: u8?) w
     planned = run_command("--plan rules log")
     expect planned.exit_code == audited.exit_code and planned.stderr == audited.stderr
     expect planned.stdout.is_empty() == audited.stdout.is_empty()
-  })
-}
-
-fn expect_report(requirements: Str, entries: [Str], expected: Str) {
-  with_tool(() => {
-    write_file("rules", requirements)
-    write_file("log", header + entries.join("\n"))
-    expect run_command("rules log") == CommandResult { stdout: expected }
   })
 }
 
@@ -316,7 +308,7 @@ test "one log can mix times and decimals" with scenarios {
     Filled 16.25 of 18 required hours. Short by 1.75.
 
     """
-  expect_report(requirements, entries, expected)
+  expect_output("rules log", requirements, entries, expected)
 }
 
 test "a plan takes times in signed, unsigned and prior entries" with scenarios {
@@ -344,7 +336,7 @@ test "a plan takes times in signed, unsigned and prior entries" with scenarios {
     If every entry were signed: 934.55.
 
     """
-  expect_plan(requirements, entries, expected)
+  expect_output("--plan rules log", requirements, entries, expected)
 }
 
 test "times under an hour" with scenarios {
@@ -365,7 +357,7 @@ test "times under an hour" with scenarios {
     Filled 2 of 2 required hours. Every requirement is met.
 
     """
-  expect_report(requirements, entries, expected)
+  expect_output("rules log", requirements, entries, expected)
 }
 
 test "7:30 isn't 7.30" with scenarios {
@@ -382,7 +374,7 @@ test "7:30 isn't 7.30" with scenarios {
     Filled 14.8 of 15 required hours. Short by 0.2.
 
     """
-  expect_report(requirements, entries, expected)
+  expect_output("rules log", requirements, entries, expected)
 }
 
 test "a bad time is reported with its line and both forms" with scenarios {
@@ -422,7 +414,7 @@ test "a time that no decimal can hold isn't rounded" with scenarios {
     Filled 1 5/6 of 2 required hours. Short by 1/6.
 
     """
-  expect_report(requirements, entries, expected)
+  expect_output("rules log", requirements, entries, expected)
 }
 
 test "nor is it rounded in a plan" with scenarios {
@@ -435,7 +427,7 @@ test "nor is it rounded in a plan" with scenarios {
 
     """
   entries = ["1,7:20,a,yes,no", "2,0:20,a,no,no", "3,0:20,a,no,yes"]
-  expect_plan(`[{"name": "a", "hours": 8}]`, entries, expected)
+  expect_output("--plan rules log", `[{"name": "a", "hours": 8}]`, entries, expected)
 }
 
 // Three minutes are 0.05 hours, and only their multiples can be written both ways.
@@ -480,7 +472,7 @@ test "prior credit leaves a cap alone if worked hours fill its area" with scenar
     Filled 30 of 30 required hours. Every requirement is met.
 
     """
-  expect_report(requirements, entries, expected)
+  expect_output("rules log", requirements, entries, expected)
 }
 
 test "prior credit gives up one subarea's cap, and keeps those that it needs" with scenarios {
@@ -505,17 +497,12 @@ test "prior credit gives up one subarea's cap, and keeps those that it needs" wi
     Filled 50 of 50 required hours. Every requirement is met.
 
     """
-  expect_report(requirements, ["week,20,Wiring,yes,no", "navy,10,Wiring;Motors,yes,yes"], expected)
-}
-
-// The report and the plan both have to refuse the log.
-fn expect_refusal(log: Str, message: Str) {
-  with_tool(() => {
-    write_file("rules", `[{"name": "Wiring", "hours": 16}]`)
-    write_file("log", log)
-    expect run_command("rules log") == refusal(1, "log: {message}")
-    expect run_command("--plan rules log") == refusal(1, "log: {message}")
-  })
+  expect_output(
+    "rules log",
+    requirements,
+    ["week,20,Wiring,yes,no", "navy,10,Wiring;Motors,yes,yes"],
+    expected,
+  )
 }
 
 test "a copied row is refused, even if its id ends in a no-break space" with scenarios {
@@ -602,5 +589,5 @@ test "a signed entry that names no area says so" with scenarios {
     Filled 8 of 8 required hours. Every requirement is met.
 
     """
-  expect_report(`[{"name": "Wiring", "hours": 8}]`, entries, expected)
+  expect_output("rules log", `[{"name": "Wiring", "hours": 8}]`, entries, expected)
 }
