@@ -1,5 +1,5 @@
 // Which files the command accepts, how it reads them, and how it refuses the others.
-import server/scenarios { run_command, write_file }
+import server/scenarios { CommandResult, run_command, write_file }
 import ./command { expect_output, expect_refusal, header, refusal, with_tool }
 
 // Three minutes are 0.05 hours, and only their multiples can be written both ways.
@@ -17,15 +17,21 @@ fn drawn_log(rows: [DrawnRow], cell: fn(DrawnRow) -> Text) -> Text {
   log
 }
 
+fn joined_rows_message(line: Int) -> Text {
+  "a cell has a line break and enough commas for a whole row, on line {line}"
+    + " (a stray quote may have joined rows)"
+}
+
 // ## Names and ids
 
 test "a name that a log would take for other requirements is refused" with scenarios {
   (name, taken_for) =
     each(("Safety ", `"Safety"`), ("Health; Safety", `"Health" and "Safety"`), (";", "no area"))
+  logged = each(name, "Safety")
   with_tool(() => {
     written = ["Health", "Safety", name].map(it => "\{\"name\": \"{it}\", \"hours\": 5}")
     write_file("rules", "[{written.join(", ")}]")
-    write_file("log", header + "1,5,\"{name}\",yes,no\n")
+    write_file("log", header + "mon,5,\"{logged}\",yes,no\n")
     expect run_command("rules log")
       == refusal(1, "rules: a log would read the name \"{name}\" as {taken_for}, so rename it")
   })
@@ -48,6 +54,51 @@ test "a copied row is refused, even if its id ends in a no-break space" with sce
 }
 
 // ## Columns and rows
+
+test "a spreadsheet's log is read, with its blank columns and rows, in any order" with scenarios {
+  lines = [
+    "prior,,signed, areas ,,hours,id",
+    "off,,on,Wiring,,4,9",
+    "f,,t,Wiring,,4,10",
+    ",,,,,,",
+    "0,,Y,Wiring;Wiring,,4,2",
+    "1,,false,Wiring,,4,3",
+  ]
+  expected = """
+    Entry      Hours  Counts toward
+    10             4  Wiring
+    2              1  Wiring
+    2              3  (not used)
+    3 (prior)      4  (unsigned)
+    9              4  (not used)
+
+    Requirement  Required  Counted  Short  Prior cap used
+    Wiring              5        5      0
+
+    Filled 5 of 5 required hours. Every requirement is met.
+
+    """
+  with_tool(() => {
+    write_file("rules", `[{"name": "Wiring", "hours": 5}]`)
+    write_file("log", lines.join("\r\n") + "\r\n")
+    expect run_command("rules log") == CommandResult { stdout: expected }
+  })
+}
+
+test "a header with a wrapped heading and no rows is accepted" with scenarios {
+  expected = """
+    Requirement  To work  At least
+    Wiring            16        16
+
+    Hours still to work: 16.
+
+    """
+  with_tool(() => {
+    write_file("rules", `[{"name": "Wiring", "hours": 16}]`)
+    write_file("log", "id,hours,areas,signed,prior,\"Supervisor\nnote\"\n")
+    expect run_command("--plan rules log") == CommandResult { stdout: expected }
+  })
+}
 
 test "two other columns may have one name" with scenarios {
   log = "id,hours,areas,signed,prior,note,note\n"
@@ -103,10 +154,25 @@ test "ditto marks that join rows are refused" with scenarios {
       4,
     ),
   )
+  expect_refusal(log, joined_rows_message(line))
+}
+
+test "rows that may be joined are reported ahead of a bad value on an earlier line" with scenarios {
+  log = """
+    id,hours,areas,signed,prior,note
+    mon,eight,Wiring,yes,no,wire
+    tue,2,Wiring,yes,no,"
+    wed,3,Wiring,yes,no,"
+
+    """
+  expect_refusal(log, joined_rows_message(3))
+}
+
+test "a quote in an unquoted cell is refused, even in a column that's ignored" with scenarios {
   expect_refusal(
-    log,
-    "a cell has a line break and enough commas for a whole row, on line {line}"
-      + " (a stray quote may have joined rows)",
+    "id,hours,areas,signed,prior,note\nmon,8,Wiring,yes,no,5\" pipe\n",
+    "an unquoted cell contains a quote, on line 2"
+      + " (put the whole cell in quotes, and double any quote inside it)",
   )
 }
 

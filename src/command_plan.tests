@@ -216,3 +216,26 @@ test "a plan doesn't round a time that no decimal can hold" with scenarios {
   entries = ["1,7:20,a,yes,no", "2,0:20,a,no,no", "3,0:20,a,no,yes"]
   expect_output("--plan rules log", `[{"name": "a", "hours": 8}]`, entries, expected)
 }
+
+test "a flexible time goes where new work would be less free, to the minute" with scenarios {
+  requirements = """
+    [
+      \{"name": "Electrical", "hours": 0, "subareas": [
+        \{"name": "Wiring", "hours": 8, "exclusive": true}
+      ]},
+      \{"name": "Safety", "hours": 8, "exclusive": true}
+    ]
+    """
+  entries = ["mon,5:20,Wiring;Safety,yes,no", "tue,0,Safety,no,no"]
+  expected = """
+    Requirement  To work  At least
+    Electrical     2 2/3     2 2/3
+      Wiring       2 2/3     2 2/3
+    Safety             8     2 2/3
+
+    Hours still to work: 10 2/3.
+    If every entry were signed: 10 2/3.
+
+    """
+  expect_output("--plan rules log", requirements, entries, expected)
+}

@@ -116,3 +116,67 @@ test "prior credit gives up one subarea's cap, and keeps those that it needs" wi
     expected,
   )
 }
+
+test "a subarea's cap keeps prior credit from the area above, unless it's logged there"
+    with scenarios {
+  requirements = """
+    [
+      \{"name": "Electrical", "hours": 20, "subareas": [
+        \{"name": "Motors", "hours": 9, "prior_cap": 3}
+      ]}
+    ]
+    """
+  entries = ["navy,9,Motors,yes,yes", "college,5,Electrical,yes,yes"]
+  expected = """
+    Entry            Hours  Counts toward
+    college (prior)      5  Electrical
+    navy (prior)         3  Electrical, Motors
+    navy (prior)         6  (not used)
+
+    Requirement  Required  Counted  Short  Prior cap used
+    Electrical         20        8     12
+      Motors            9        3      6          3 of 3
+
+    Filled 11 of 29 required hours. Short by 18.
+
+    """
+  expect_output("rules log", requirements, entries, expected)
+}
+
+test "two entries that take turns give up all of their caps but what's needed" with scenarios {
+  requirements = """
+    [
+      \{"name": "Program", "hours": 2000.000001, "subareas": [
+        \{"name": "Power", "hours": 1000, "exclusive": true, "subareas": [
+          \{"name": "Panels", "hours": 1, "prior_cap": 1000}
+        ]},
+        \{"name": "Controls", "hours": 1000, "exclusive": true, "subareas": [
+          \{"name": "Motors", "hours": 1, "prior_cap": 1000}
+        ]}
+      ]}
+    ]
+    """
+  entries = [
+    "college,1000,Panels;Controls,yes,yes", "navy,1000,Motors;Power,yes,yes",
+    "mon,0.000001,Power,yes,no",
+  ]
+  expected = """
+    Entry               Hours  Counts toward
+    college (prior)         1  Program, Power, Panels
+    college (prior)       999  Program, Controls
+    mon              0.000001  Program, Power
+    navy (prior)            1  Program, Controls, Motors
+    navy (prior)          999  Program, Power
+
+    Requirement     Required      Counted  Short  Prior cap used
+    Program      2000.000001  2000.000001      0
+      Power             1000  1000.000001      0
+        Panels             1            1      0       1 of 1000
+      Controls          1000         1000      0
+        Motors             1            1      0       1 of 1000
+
+    Filled 4002.000001 of 4002.000001 required hours. Every requirement is met.
+
+    """
+  expect_output("rules log", requirements, entries, expected)
+}
