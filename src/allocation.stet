@@ -1,67 +1,73 @@
-// Decides where each entry's hours go.
+// Decides where each entry's hours go. Nothing here is trusted, so its callers check each answer.
 import random
+import ./auditor { Share }
 import ./bound { Price }
 import ./fraction { Fraction }
-import ./requirements { Tree, exact }
+import ./planner { Work }
+import ./requirements { Tree }
 import ./simplex { Portion, Purchase }
 import ./sparing
-import ./uses { Layout, Reach }
+import ./uses { Effect, Layout, Reach }
 import ./work_log { Resolved }
 
-// Some of an entry's hours. Each of them counts toward every area in `toward`, and uses up the
-// prior credit cap of every area in `caps`. Those are positions in the tree.
-pub data Part { hours: Fraction, toward: List<Size>, caps: List<Size> }
-
 pub data Allocation {
-  parts: List<List<Part>>,  // Those of each entry.
-  new_work: List<Part>,     // What's logged under each area, if new work was allowed.
-  prices: List<Price>,      // The solver's evidence that no allocation is better.
+  shares: List<List<Share>>,  // Those of each entry.
+  prices: List<Price>,        // The solver's evidence that no allocation is better.
 }
 
-// Without `costs`, this fills as much as it can. Given the cost of a new hour under each area, it
-// fills everything, with the cheapest new work.
-pub fn allocate(tree: Tree, log: [Resolved], costs: [Size] = []) -> Allocation {
-  is_plan = not costs.is_empty()
+// For an audit: fills as many required hours as the log can, with no cap that it could do without.
+pub fn fill_most(tree: Tree, log: [Resolved]) -> Allocation {
   layout = Layout(tree)
-  purchases = List.filled_by(costs.size, at => Purchase {
-    rows: uses.use_of_new_hour(tree, at),
-    cost: Fraction(costs[at]),
-  })
+  pools = pool_signed_entries(tree, layout, log)
+  solution = simplex.solve(
+    layout.rows,
+    pools.map(pool => pool.hours),
+    [],
+    (pool, prices) => pools[pool].reach.best_use(tree, prices),
+  )
 
-  var pools = pool_signed_entries(tree, layout, log)
+  reaches = pools.map(pool => pool.reach)
+  portions = sparing.spare_caps(tree, layout, reaches, take solution.portions)
+  Allocation {
+    shares: hand_out(tree, layout, log, pools, portions),
+    prices: layout.area_prices(solution.prices),
+  }
+}
+
+// For a plan: fills every requirement with the log and the cheapest new work, given the cost of a
+// new hour under each area. A plan doesn't show the log's shares, so they may use caps without
+// need, or leave out an area that's full.
+pub fn fill_all(tree: Tree, log: [Resolved], costs: [Size]) -> (Allocation, List<Work>) {
+  layout = Layout(tree)
+  purchases = List.filled_by(tree.areas.size, under => Purchase {
+    rows: uses.use_of_new_hour(tree, under),
+    cost: Fraction(costs[under]),
+  })
 
   // In sorted order, the pools that could help sit together, and the solver passes all the others
   // between one step and the next. An audit keeps that order, since it settles the report's ties.
-  if is_plan {
-    var rng = random.new(0)
-    rng.shuffle(edit pools)
-  }
+  var pools = pool_signed_entries(tree, layout, log), rng = random.new(0)
+  rng.shuffle(edit pools)
 
-  var solution = simplex.solve(
+  solution = simplex.solve(
     layout.rows,
     pools.map(pool => pool.hours),
     purchases,
-    (pool, prices) => pools[pool].reach.best_use(tree, prices, skip_unpaid: is_plan),
+    (pool, prices) => pools[pool].reach.best_use(tree, prices, skip_unpaid: true),
   )
 
-  // A plan doesn't show the caps that it uses.
-  if not is_plan {
-    reaches = pools.map(pool => pool.reach)
-    solution.portions = sparing.spare_caps(tree, layout, reaches, take solution.portions)
+  var work = List<Work>()
+  for under, hours in solution.bought {
+    if not hours.is_positive() { continue }
+    work.push(Work { under, share: share(tree, layout.effect(purchases[under].rows), hours) })
   }
 
-  var parts = List.filled(log.size, List<Part>())
-  for at, pool in pools {
-    hand_out(solution.portions[at], pool.entries, layout, log, edit parts)
+  allocation = Allocation {
+    shares: hand_out(tree, layout, log, pools, solution.portions),
+    prices: layout.area_prices(solution.prices),
   }
 
-  new_work = List.filled_by(purchases.size, at => Part {
-    hours: solution.bought[at],
-    toward: purchases[at].rows,
-    caps: [],
-  })
-
-  Allocation { parts, new_work, prices: layout.area_prices(solution.prices) }
+  (allocation, work)
 }
 
 // Signed entries that the rules can't tell apart, which the solver takes as one supply.
@@ -81,28 +87,42 @@ fn pool_signed_entries(tree: Tree, layout: Layout, log: [Resolved]) -> List<Pool
   })
 }
 
-// Draws a pool's portions from its entries, using up each entry before starting on the next.
+// Returns each entry's shares. A pool's portions are drawn from its entries, using up each entry
+// before starting on the next.
 fn hand_out(
-  portions: [Portion],
-  entries: [Size],
+  tree: Tree,
   layout: Layout,
   log: [Resolved],
-  edit parts: List<List<Part>>,
-) {
-  var next = 0, left = log[entries[0]].entry.length()
-  for portion in portions {
-    effect = layout.effect(portion.rows)
-    var wanted = portion.amount
-    while wanted.is_positive() {
-      while left.is_zero() {
-        next += 1
-        left = log[entries[next]].entry.length()
-      }
+  pools: [Pool],
+  portions: [List<Portion>],
+) -> List<List<Share>> {
+  var shares = List.filled(log.size, List<Share>())
+  for at, pool in pools {
+    var next = 0, left = log[pool.entries[0]].entry.length()
+    for portion in portions[at] {
+      effect = layout.effect(portion.rows)
+      var wanted = portion.amount
+      while wanted.is_positive() {
+        while left.is_zero() {
+          next += 1
+          left = log[pool.entries[next]].entry.length()
+        }
 
-      hours = wanted.min(left)
-      parts[entries[next]].push(Part { hours, toward: effect.toward, caps: effect.caps })
-      wanted = wanted.sub(hours)
-      left = left.sub(hours)
+        hours = wanted.min(left)
+        shares[pool.entries[next]].push(share(tree, effect, hours))
+        wanted = wanted.sub(hours)
+        left = left.sub(hours)
+      }
     }
+  }
+
+  shares
+}
+
+fn share(tree: Tree, effect: Effect, hours: Fraction) -> Share {
+  Share {
+    hours,
+    toward: effect.toward.map(at => tree.areas[at].name),
+    caps: effect.caps.map(at => tree.areas[at].name),
   }
 }

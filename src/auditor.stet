@@ -9,7 +9,7 @@ pub module
 
 part promises
 
-import ./allocation { Part }
+import ./allocation
 import ./bound
 import ./fraction { sum }
 import ./planner
@@ -125,8 +125,8 @@ fn audit_resolved(tree: Tree, log: [Resolved]) -> Audit {
 
   claim result.outcomes.map(it => it.entry) == log.map(it => it.entry)
 
-  allocated = allocation.allocate(tree, log)
-  found = tally.add_up(tree, outcomes(tree, log, allocated.parts))
+  allocated = allocation.fill_most(tree, log)
+  found = tally.audit_of(tree, log.map(it => it.entry), take allocated.shares)
 
   if not verify.is_lawful(tree, found) { panic("the allocation breaks a rule") }
   if not verify.needs_its_caps(tree, found) { panic("the allocation uses a cap without need") }
@@ -265,19 +265,4 @@ internal spec fn Audit.is_measured_by(self, grain: Grain) -> Bool {
 
 internal spec fn Standing.lacks(self, grain: Grain) -> Int {
   max(grain.count(@required) - grain.count(@counted), 0)
-}
-
-internal fn outcomes(tree: Tree, log: [Resolved], parts: [List<Part>]) -> List<Outcome> {
-  List.filled_by(log.size, at => Outcome {
-    entry: log[at].entry,
-    shares: parts[at].map(part => share(tree, part)),
-  })
-}
-
-internal fn share(tree: Tree, part: Part) -> Share {
-  Share {
-    hours: part.hours,
-    toward: part.toward.map(at => tree.areas[at].name),
-    caps: part.caps.map(at => tree.areas[at].name),
-  }
 }

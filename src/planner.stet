@@ -115,14 +115,8 @@ fn cheapest(tree: Tree, log: [Entry], costs: [Size]) -> Cheapest {
     named: tree.find_all(entry.areas).filter(at => costs[at] > 0),
   })
 
-  allocated = allocation.allocate(tree, resolved, costs)
-  found = tally.add_up(tree, auditor.outcomes(tree, resolved, allocated.parts))
-  work = List
-    .filled_by(tree.areas.size, under => Work {
-      under,
-      share: auditor.share(tree, allocated.new_work[under]),
-    })
-    .filter(it => it.share.hours.is_positive())
+  (allocated, work) = allocation.fill_all(tree, resolved, costs)
+  found = tally.audit_of(tree, log, take allocated.shares)
 
   if not verify.is_enough(tree, found, work) {
     panic("the plan isn't shown to qualify the trainee")

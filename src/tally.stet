@@ -1,8 +1,20 @@
 // Adds up each requirement's standing.
-import ./auditor { Audit, Outcome, Standing }
+import ./auditor { Audit, Entry, Outcome, Share, Standing }
 import ./fraction { Fraction, Grain, zero }
 import ./requirements { Tree }
 import ./rules
+
+// Gives each entry of the log its list of shares, and adds those up.
+pub fn audit_of(tree: Tree, log: [Entry], take shares: List<List<Share>>) -> Audit {
+  claim result.outcomes.map(it => it.entry) == log
+  claim every grain: Grain {
+    if rules.measures(grain, tree, result.outcomes) { rules.adds_up(tree, result, grain) }
+  }
+
+  var outcomes = log.map(entry => Outcome { entry, shares: [] })
+  for at, edit outcome in outcomes { swap(edit outcome.shares, edit shares[at]) }
+  add_up(tree, outcomes)
+}
 
 // The standings come from the shares that the trainee is shown, so the two can't disagree.
 pub fn add_up(tree: Tree, take outcomes: List<Outcome>) -> Audit {
