@@ -1,6 +1,6 @@
 // Decides where each entry's hours go. Nothing here is trusted, so its callers check each answer.
 import random
-import ./auditor { Share }
+import ./auditor { Entry, Share }
 import ./bound { Price }
 import ./fraction { Fraction }
 import ./planner { Work }
@@ -8,7 +8,6 @@ import ./requirements { Tree }
 import ./simplex { Portion, Purchase }
 import ./sparing
 import ./uses { Effect, Layout, Reach }
-import ./work_log { Resolved }
 
 pub data Allocation {
   shares: List<List<Share>>,  // Those of each entry.
@@ -16,9 +15,9 @@ pub data Allocation {
 }
 
 // For an audit: fills as many required hours as the log can, with no cap that it could do without.
-pub fn fill_most(tree: Tree, log: [Resolved]) -> Allocation {
+pub fn fill_most(tree: Tree, log: [Entry]) -> Allocation {
   layout = Layout(tree)
-  pools = pool_signed_entries(tree, layout, log)
+  pools = pool_signed_entries(tree, layout, log, _ => true)
   solution = simplex.solve(
     layout.rows,
     pools.map(pool => pool.hours),
@@ -37,16 +36,20 @@ pub fn fill_most(tree: Tree, log: [Resolved]) -> Allocation {
 // For a plan: fills every requirement with the log and the cheapest new work, given the cost of a
 // new hour under each area. A plan doesn't show the log's shares, so they may use caps without
 // need, or leave out an area that's full.
-pub fn fill_all(tree: Tree, log: [Resolved], costs: [Size]) -> (Allocation, List<Work>) {
+pub fn fill_all(tree: Tree, log: [Entry], costs: [Size]) -> (Allocation, List<Work>) {
   layout = Layout(tree)
   purchases = List.filled_by(tree.areas.size, under => Purchase {
     rows: uses.use_of_new_hour(tree, under),
     cost: Fraction(costs[under]),
   })
 
+  // Where new work is free, the log has nothing to save. Leaving those areas out makes many entries
+  // alike, and so much quicker to allocate.
+  var pools = pool_signed_entries(tree, layout, log, area => costs[area] > 0)
+
   // In sorted order, the pools that could help sit together, and the solver passes all the others
   // between one step and the next. An audit keeps that order, since it settles the report's ties.
-  var pools = pool_signed_entries(tree, layout, log), rng = random.new(0)
+  var rng = random.new(0)
   rng.shuffle(edit pools)
 
   solution = simplex.solve(
@@ -73,16 +76,25 @@ pub fn fill_all(tree: Tree, log: [Resolved], costs: [Size]) -> (Allocation, List
 // Signed entries that the rules can't tell apart, which the solver takes as one supply.
 type Pool { reach: Reach, hours: Fraction, entries: List<Size> }
 
-fn pool_signed_entries(tree: Tree, layout: Layout, log: [Resolved]) -> List<Pool> {
+// An entry is taken to name only those of its areas that matter.
+fn pool_signed_entries(
+  tree: Tree,
+  layout: Layout,
+  log: [Entry],
+  matters: fn(Size) -> Bool,
+) -> List<Pool> {
   var alike = Map<(Bool, List<Size>), List<Size>>()
-  for at, it in log {
-    if it.entry.signed { alike.get_or_insert((it.entry.prior, it.named), []).push(at) }
+  for at, entry in log {
+    if not entry.signed { continue }
+    var named = tree.find_all(entry.areas)
+    named.retain(area => matters(area))
+    alike.get_or_insert((entry.prior, named), []).push(at)
   }
 
   // Worked hours come first, so that prior credit tends to be left for the gaps.
   alike.keys().sorted().map(((is_prior, named)) => {
     entries = alike[(is_prior, named)]
-    hours = fraction.total(entries, at => log[at].entry.length())
+    hours = fraction.total(entries, at => log[at].length())
     Pool { reach: Reach(tree, layout, named, is_prior), hours, entries }
   })
 }
@@ -92,20 +104,20 @@ fn pool_signed_entries(tree: Tree, layout: Layout, log: [Resolved]) -> List<Pool
 fn hand_out(
   tree: Tree,
   layout: Layout,
-  log: [Resolved],
+  log: [Entry],
   pools: [Pool],
   portions: [List<Portion>],
 ) -> List<List<Share>> {
   var shares = List.filled(log.size, List<Share>())
   for at, pool in pools {
-    var next = 0, left = log[pool.entries[0]].entry.length()
+    var next = 0, left = log[pool.entries[0]].length()
     for portion in portions[at] {
       effect = layout.effect(portion.rows)
       var wanted = portion.amount
       while wanted.is_positive() {
         while left.is_zero() {
           next += 1
-          left = log[pool.entries[next]].entry.length()
+          left = log[pool.entries[next]].length()
         }
 
         hours = wanted.min(left)

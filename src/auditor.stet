@@ -17,7 +17,7 @@ import ./requirements { in_grains, listed, measures_hours }
 import ./rules
 import ./tally
 import ./verify
-import ./work_log { Resolved }
+import ./work_log
 
 pub type Hours = requirements.Hours
 pub type Requirement = requirements.Requirement
@@ -109,10 +109,10 @@ pub fn audit(tree: Tree, log: [Entry]) -> Audit fails LogError {
     is_permutation(result.outcomes.map(outcome => outcome.entry), log)
   }
 
-  audit_resolved(tree, work_log.resolve(tree, log))
+  audit_sorted(tree, work_log.check_and_sort(tree, log))
 }
 
-fn audit_resolved(tree: Tree, log: [Resolved]) -> Audit {
+fn audit_sorted(tree: Tree, log: [Entry]) -> Audit {
   claim verify.is_lawful(tree, result)
   claim rules.is_best(tree, result.outcomes)
   claim every grain: Grain {
@@ -123,10 +123,10 @@ fn audit_resolved(tree: Tree, log: [Resolved]) -> Audit {
     }
   }
 
-  claim result.outcomes.map(it => it.entry) == log.map(it => it.entry)
+  claim result.outcomes.map(it => it.entry) == log
 
   allocated = allocation.fill_most(tree, log)
-  found = tally.audit_of(tree, log.map(it => it.entry), take allocated.shares)
+  found = tally.audit_of(tree, log, take allocated.shares)
 
   if not verify.is_lawful(tree, found) { panic("the allocation breaks a rule") }
   if not verify.needs_its_caps(tree, found) { panic("the allocation uses a cap without need") }
@@ -174,7 +174,7 @@ pub fn plan(tree: Tree, log: [Entry]) -> Plan fails LogError {
     }
   }
 
-  entries = work_log.resolve(tree, log).map(it => it.entry)
+  entries = work_log.check_and_sort(tree, log)
   signed = entries.filter(entry => entry.signed)
   total_if_signed: Fraction? = if signed.size < entries.size {
     planner.total(tree, entries.map(entry => Entry { ..entry, signed: true }))

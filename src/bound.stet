@@ -14,18 +14,17 @@ import ./planner { Scheme, Work }
 import ./requirements { Tree, exact, in_grains }
 import ./route { Route, Stop }
 import ./rules
-import ./work_log { Resolved }
+import ./work_log
 
 // What an hour earns for counting toward one area, and pays for using its cap.
 pub data Price { reward: Fraction, charge: Fraction }
 
 // Returns a shortfall that no lawful allocation can get below, whatever prices it's given for the
 // areas. So an allocation that has just this shortfall is the best.
-pub fn least_shortfall(tree: Tree, log: [Resolved], proposed: [Price]) -> Fraction {
+pub fn least_shortfall(tree: Tree, log: [Entry], proposed: [Price]) -> Fraction {
   claim every grain: Grain {
     every outcomes: List<Outcome> {
-      if rules.is_allocation(tree, log.map(it => it.entry), outcomes, grain)
-          and grain.measures(result) {
+      if rules.is_allocation(tree, log, outcomes, grain) and grain.measures(result) {
         grain.count(result) <= rules.shortfall(tree, outcomes, grain)
       }
     }
@@ -38,8 +37,7 @@ pub fn least_shortfall(tree: Tree, log: [Resolved], proposed: [Price]) -> Fracti
   bound = price_of_tree(tree, prices).sub(most_earned(tree, log, prices))
   prove every grain: Grain {
     every outcomes: List<Outcome> {
-      if rules.is_allocation(tree, log.map(it => it.entry), outcomes, grain)
-          and grain.measures(bound) {
+      if rules.is_allocation(tree, log, outcomes, grain) and grain.measures(bound) {
         grain.count(bound) <= rules.shortfall(tree, outcomes, grain)
       }
     }
@@ -55,11 +53,11 @@ pub fn least_shortfall(tree: Tree, log: [Resolved], proposed: [Price]) -> Fracti
 
 // Returns a cost that no new work can get below and still qualify the trainee, given the cost of an
 // hour under each area. Prices that are unsound only show that it's at least zero.
-pub fn least_cost(tree: Tree, log: [Resolved], costs: [Size], prices: [Price]) -> Fraction {
+pub fn least_cost(tree: Tree, log: [Entry], costs: [Size], prices: [Price]) -> Fraction {
   require costs.size == tree.areas.size, prices.size == tree.areas.size
   claim every grain: Grain {
     every scheme: Scheme {
-      if rules.is_enough(tree, log.map(it => it.entry), scheme, grain) and grain.measures(result) {
+      if rules.is_enough(tree, log, scheme, grain) and grain.measures(result) {
         grain.count(result) <= rules.weighed(scheme.work, costs, grain)
       }
     }
@@ -71,12 +69,12 @@ pub fn least_cost(tree: Tree, log: [Resolved], costs: [Size], prices: [Price]) -
   bound = price_of_tree(tree, prices).sub(most_earned(tree, log, prices))
   prove every grain: Grain {
     every scheme: Scheme {
-      if rules.is_enough(tree, log.map(it => it.entry), scheme, grain) and grain.measures(bound) {
+      if rules.is_enough(tree, log, scheme, grain) and grain.measures(bound) {
         grain.count(bound) <= rules.weighed(scheme.work, costs, grain)
       }
     }
   } by {
-    cost_is_at_least(tree, log.map(it => it.entry), scheme, costs, prices, grain, coin)
+    cost_is_at_least(tree, log, scheme, costs, prices, grain, coin)
     fraction.finer_measures(grain, coin, bound)
     prove grain.times(coin).count(bound)
       <= owed(tree, prices, grain, coin) - earned(tree, scheme.outcomes, prices, grain, coin)
@@ -168,12 +166,11 @@ fn price_of_tree(tree: Tree, prices: [Price]) -> Fraction {
   sum
 }
 
-fn most_earned(tree: Tree, log: [Resolved], prices: [Price]) -> Fraction {
+fn most_earned(tree: Tree, log: [Entry], prices: [Price]) -> Fraction {
   claim every grain: Grain {
     every coin: Grain {
       every outcomes: List<Outcome> {
-        if rules.is_allocation(tree, log.map(it => it.entry), outcomes, grain)
-            and are_valid(tree, prices, coin) {
+        if rules.is_allocation(tree, log, outcomes, grain) and are_valid(tree, prices, coin) {
           grain.times(coin).measures(result)
             and earned(tree, outcomes, prices, grain, coin) <= grain.times(coin).count(result)
         }
@@ -182,12 +179,11 @@ fn most_earned(tree: Tree, log: [Resolved], prices: [Price]) -> Fraction {
   }
 
   var sum = zero()
-  for at, resolved in log {
+  for at, entry in log {
     invariant every grain: Grain {
       every coin: Grain {
         every outcomes: List<Outcome> {
-          if rules.is_allocation(tree, log.map(it => it.entry), outcomes, grain)
-              and are_valid(tree, prices, coin) {
+          if rules.is_allocation(tree, log, outcomes, grain) and are_valid(tree, prices, coin) {
             grain.times(coin).measures(sum)
               and earned(tree, outcomes[..at], prices, grain, coin) <= grain.times(coin).count(sum)
           }
@@ -195,7 +191,7 @@ fn most_earned(tree: Tree, log: [Resolved], prices: [Price]) -> Fraction {
       }
     }
 
-    sum = sum.add(most_earned_by(tree, resolved.entry, prices))
+    sum = sum.add(most_earned_by(tree, entry, prices))
   }
 
   sum

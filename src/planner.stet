@@ -13,7 +13,7 @@ import ./requirements { Tree }
 import ./rules
 import ./tally
 import ./verify
-import ./work_log { Resolved }
+import ./work_log
 
 // Some new hours, and the position of the area that they're logged under.
 pub data Work { under: Size, share: Share }
@@ -108,21 +108,14 @@ fn cheapest(tree: Tree, log: [Entry], costs: [Size]) -> Cheapest {
     }
   }
 
-  // Where new work is free, the log has nothing to save. Leaving those areas out makes many entries
-  // alike, and so much quicker to allocate.
-  resolved = log.map(entry => Resolved {
-    entry,
-    named: tree.find_all(entry.areas).filter(at => costs[at] > 0),
-  })
-
-  (allocated, work) = allocation.fill_all(tree, resolved, costs)
+  (allocated, work) = allocation.fill_all(tree, log, costs)
   found = tally.audit_of(tree, log, take allocated.shares)
 
   if not verify.is_enough(tree, found, work) {
     panic("the plan isn't shown to qualify the trainee")
   }
 
-  cost = bound.least_cost(tree, resolved, costs, allocated.prices)
+  cost = bound.least_cost(tree, log, costs, allocated.prices)
   if cost_of(work, costs) != cost { panic("the plan isn't shown to be the best") }
 
   Cheapest { scheme: Scheme { outcomes: found.outcomes, work }, cost }

@@ -31,6 +31,11 @@ test "an area contains everything beneath it, and nothing else" {
   expect tree.contains(outer, inner) == tree.with_ancestors([inner]).has(outer)
 }
 
+test "the areas that an entry names are found once each, in the tree's order" {
+  expect trades().find_all(["motors", "wiring", "motors"]) == [2, 4]
+  expect trades().find_all([]).is_empty()
+}
+
 test "choosing an exclusive area closes the others, and their parts" {
   expect open_areas("") == "trades safety"
   expect open_areas("plumbing") == "trades plumbing safety"

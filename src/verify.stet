@@ -15,6 +15,12 @@ pub fn is_lawful(tree: Tree, audit: Audit) -> Bool {
     }
   }
 
+  claim if result {
+    every outcome in audit.outcomes {
+      every share in outcome.shares { share.toward.count(name => tree.is_exclusive(name)) <= 1 }
+    }
+  }
+
   audit.outcomes.all(outcome => is_lawful_outcome(tree, outcome))
     and audit.standings.all(it => it.prior_cap is not some(cap) or not it.cap_used.exceeds(cap))
 }

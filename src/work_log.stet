@@ -51,9 +51,6 @@ pub LogError is Shown {
   }
 }
 
-// An entry, with the positions in the tree of the areas that it names, in order and once each.
-pub data Resolved { entry: Entry, named: List<Size> }
-
 // Returns true if the log has none of the mistakes that refuse an audit.
 pub spec fn is_acceptable(tree: Tree, log: [Entry]) -> Bool {
   has_good_ids(log) and every entry in log { names_known_areas(tree, entry) }
@@ -70,15 +67,14 @@ spec fn names_known_areas(tree: Tree, entry: Entry) -> Bool {
 }
 
 // Returns the entries in the order of their ids, so that nothing later depends on the log's order.
-pub fn resolve(tree: Tree, log: [Entry]) -> List<Resolved> {
-  claim if succeeds { is_permutation(result.map(it => it.entry), log) }
-  claim if succeeds { result.map(it => it.entry) == sort_by_id(log) }
+pub fn check_and_sort(tree: Tree, log: [Entry]) -> List<Entry> {
+  claim if succeeds { is_permutation(result, log) }
+  claim if succeeds { result == sort_by_id(log) }
   claim succeeds == is_acceptable(tree, log)
 
   entries = sort_by_id(log)
-  resolved = entries.map(entry => Resolved { entry, named: find_areas(tree, entry) })
-  prove resolved.map(it => it.entry) == entries
-  resolved
+  for entry in entries { check_areas(tree, entry) }
+  entries
 }
 
 pub fn sort_by_id(log: [Entry]) -> List<Entry> {
@@ -146,15 +142,10 @@ proof fn signed_stay_sorted(entries: [Entry]) {
   if not entries.is_empty() { signed_stay_sorted(entries[..entries.size - 1]) }
 }
 
-fn find_areas(tree: Tree, entry: Entry) -> List<Size> {
+fn check_areas(tree: Tree, entry: Entry) {
   claim succeeds == names_known_areas(tree, entry)
 
-  var named = List<Size>()
   for name in entry.areas {
-    named.push(tree.find(name) else fail LogError.unknown_area(entry.id, name))
+    if tree.find(name) is none { fail LogError.unknown_area(entry.id, name) }
   }
-
-  named.sort()
-  named.dedup()
-  named
 }

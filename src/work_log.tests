@@ -9,15 +9,14 @@ fn entry(id: Str, take areas: List<Text> = []) -> Entry {
   Entry { id, hours: 1, areas, signed: false, prior: false }
 }
 
-test "entries are sorted, and so are their areas" {
-  resolved = resolve(tree(), [entry("b", ["motors", "wiring", "motors"]), entry("a")])
-  expect resolved.map(it => it.entry.id) == ["a", "b"]
-  expect resolved[0].named.is_empty() and resolved[1].named == [0, 1]
+test "entries are sorted by id" {
+  log = [entry("b", ["motors", "wiring", "motors"]), entry("a")]
+  expect check_and_sort(tree(), log) == [log[1], log[0]]
 }
 
-expect resolve(tree(), [entry("a"), entry("b"), entry("a")]) fails LogError.repeated_id("a")
-expect resolve(tree(), [entry(" ")]) fails LogError.blank_id
-expect resolve(tree(), [entry("a", ["Wiring"])]) fails LogError.unknown_area("a", "Wiring")
+expect check_and_sort(tree(), [entry("a"), entry("b"), entry("a")]) fails LogError.repeated_id("a")
+expect check_and_sort(tree(), [entry(" ")]) fails LogError.blank_id
+expect check_and_sort(tree(), [entry("a", ["Wiring"])]) fails LogError.unknown_area("a", "Wiring")
 
 expect Entry { ..entry("a"), hours: 7.5, minutes: 50 }.length() == Fraction(25, 3)
 
@@ -25,7 +24,7 @@ type Id = blank | a | b | c
 data Drawn { id: Id, has_unknown_area: Bool }
 
 fn refusal(log: [Entry]) -> Text? {
-  _ = resolve(tree(), log) catch e { return "{e}" }
+  _ = check_and_sort(tree(), log) catch e { return "{e}" }
   none
 }
 
