@@ -36,12 +36,14 @@ data Row { id: Text, hours: HoursCell, areas: Text, signed: Bool, prior: Bool }
 
 Row is csv.Csv
 
-const padding = ascii_set(" \t")  // What `trim_cells` drops.
-
 pub fn read_log(text: Str) -> List<Entry> {
-  if find_joined_rows(text) is some(line) { fail JoinedRows { line } }
+  header = read_header(text)
 
-  rows = read_rows(text)
+  // Joined rows come first, since a stray quote can be the cause of any other mistake.
+  refuse_joined_rows(text, header)
+  refuse_repeated_columns(header)
+
+  rows = decode_rows(text, header)
   var entries = List<Entry>()
   entries.reserve(rows.size)
   for row in take rows {
@@ -58,28 +60,13 @@ pub fn read_log(text: Str) -> List<Entry> {
   entries
 }
 
-// Only a column that's ignored may be repeated.
-fn read_rows(text: Str) -> List<Row> {
-  var header = csv.reader(text, ',')
-  _ = header.next()
-  for name in csv.column_names<Row>() {
-    if header.row.count(heading => heading.trim_chars(padding) == name) > 1 {
-      fail csv.ParseError { line: header.line, kind: :duplicate_column }
-    }
-  }
+// The log's first row, as it's written. An empty file has no headings.
+type Header { headings: List<Text>, line: Size }
 
-  // The reader that allows repeats is less exact about a misplaced quote, so it's the second
-  // choice.
-  records = csv.RecordOptions { trim_cells: true }
-  names = header.row.filter(heading => not heading.is_empty())
-  if Set.of(names).size == names.size { return csv.decode<Row>(text, ',', records) }
-
-  options = csv.Options {
-    header_rules: csv.HeaderRules { duplicate_names: :first },
-    max_row_bytes: system.no_limit,
-  }
-
-  csv.decode_with<Row>(text, options, records: records)
+fn read_header(text: Str) -> Header {
+  var reader = csv.reader(text, ',')
+  _ = reader.next()
+  Header { headings: reader.row, line: reader.line }
 }
 
 // The line where a row begins that may have swallowed others.
@@ -93,20 +80,51 @@ pub JoinedRows is Shown {
 }
 
 // Two ditto marks are valid CSV, and make one cell of all the rows between them.
-fn find_joined_rows(text: Str) -> Size? {
-  if not text.has('"') { return none }
+fn refuse_joined_rows(text: Str, header: Header) {
+  if not text.has('"') { return }
 
   // If the text isn't CSV, decoding it will say so.
-  var reader = csv.reader(text, ','), columns: Size? = none
+  commas_in_row = header.headings.size - 1
+  var reader = csv.reader(text, ',')
   while reader.next() catch _ { false } {
-    width = columns else reader.row.size
-    columns = width
-    if reader.row.any(cell => (cell.has('\n') or cell.has('\r')) and cell.count(",") >= width - 1) {
-      return reader.line
+    if reader.row.any(cell => has_line_break(cell) and cell.count(",") >= commas_in_row) {
+      fail JoinedRows { line: reader.line }
     }
   }
+}
 
-  none
+fn has_line_break(cell: Str) -> Bool { cell.has('\n') or cell.has('\r') }
+
+const padding = ascii_set(" \t")  // What `trim_cells` drops.
+
+// Only a column that's ignored may be repeated.
+fn refuse_repeated_columns(header: Header) {
+  for name in csv.column_names<Row>() {
+    if header.headings.count(heading => heading.trim_chars(padding) == name) > 1 {
+      fail csv.ParseError { line: header.line, kind: :duplicate_column }
+    }
+  }
+}
+
+// The decoder that allows repeated headings words some mistakes less exactly, as "a quote isn't
+// closed". So it's only used for a header that the strict one would refuse.
+fn decode_rows(text: Str, header: Header) -> List<Row> {
+  records = csv.RecordOptions { trim_cells: true }
+  if header.suits_strict_decoder() { return csv.decode<Row>(text, ',', records) }
+
+  options = csv.Options {
+    header_rules: csv.HeaderRules { duplicate_names: :first },
+    max_row_bytes: system.no_limit,
+  }
+
+  csv.decode_with<Row>(text, options, records: records)
+}
+
+// The strict decoder wants distinct headings, but allows any number of empty ones, such as a
+// spreadsheet writes for its unused columns.
+fn Header.suits_strict_decoder(self) -> Bool {
+  names = @headings.filter(heading => not heading.is_empty())
+  Set.of(names).size == names.size
 }
 
 // Text that's pasted from a web page can bring characters that don't show, and a copied row would

@@ -269,6 +269,13 @@ test "extra columns change nothing, unless they repeat one that's read" (extras:
   }
 }
 
+test "blank headings don't make a mistake's message less exact" {
+  expect read_log("id,hours,areas,signed,prior,,\nmon,8,a,yes,no,,,\"\n") fails csv.ParseError {
+    line: 2,
+    kind: :wrong_cell_count,
+  }
+}
+
 test "a row may be of any length" {
   note = "x".repeat(2_000_000)
   other = each("site", "note")
