@@ -1,6 +1,6 @@
 // Reads a cell of the log's `hours` column, which is a decimal such as 7.5 or a time such as 7:30.
 import csv
-import format { Coded, Levels, Reader }
+import format { Levels, Reader }
 import ./auditor { Hours, Minutes }
 
 pub data HoursCell { hours: Hours, minutes: Minutes }
@@ -13,14 +13,10 @@ pub HoursCell is csv.Csv {
   fn get_from<I: Reader of csv.In>(edit input: I, depth: Levels) -> HoursCell? {
     cell = try input.text_to_read()
     if cell.has(':') { return input.read_or_unfit(read_time(cell), both_forms) }
-    HoursCell { hours: try read_as_usual<Hours, I>(edit input, depth), minutes: 0 }
+    HoursCell { hours: try csv.Csv.get_from<Hours, I>(edit input, depth), minutes: 0 }
   }
 
   fn put_to(self, edit _out: csv.Out, _depth: Levels) { panic("a log is only read") }
-}
-
-fn read_as_usual<T: csv.Csv, I: Reader of csv.In>(edit input: I, depth: Levels) -> T? {
-  T.get_from(edit input, depth)
 }
 
 // A time is one or more digits, a colon, and two digits from 00 to 59.
