@@ -58,6 +58,13 @@ pub fn solve(
 
 pub fn worth(use: [Size], prices: [Fraction]) -> Fraction { total(use, row => prices[row]) }
 
+// Drops each supply's portions that have no amount, or are put to no use.
+pub fn drop_empty(edit portions: List<List<Portion>>) {
+  for edit list in portions {
+    list.retain(it => it.amount.is_positive() and not it.rows.is_empty())
+  }
+}
+
 type Variable =
   | use(supply: Size, rows: List<Size>)
   | purchase(at: Size)
@@ -270,10 +277,7 @@ fn Basis.into_solution(take self) -> Solution {
     if slot.variable is :use(supply, _) { portions[supply].push(slot.as_main_use().portion()) }
   }
 
-  for edit list in portions {
-    list.retain(it => it.amount.is_positive() and not it.rows.is_empty())
-  }
-
+  drop_empty(edit portions)
   Solution { portions, bought, prices: @prices }
 }
 

@@ -20,6 +20,14 @@ pub fn spare_caps(
   reaches: [Reach],
   take portions: List<List<Portion>>,
 ) -> List<List<Portion>> {
+  var spread = Spread(tree, layout, portions), shortcut = Shortcut {}
+  while spread.spare_each(tree, layout, reaches) { shortcut.after_round(edit spread) }
+
+  simplex.drop_empty(edit spread.portions)
+  spread.portions
+}
+
+fn Spread.new(tree: Tree, layout: Layout, take portions: List<List<Portion>>) -> Spread {
   var surplus = tree.areas.map(area => area.required.neg())
   for list in portions {
     for it in list {
@@ -27,24 +35,12 @@ pub fn spare_caps(
     }
   }
 
-  // Two portions can take turns, each moving just the minute of surplus that the other left. Such a
-  // cycle may take any number of rounds, so it's looked for over longer and longer spans.
-  var spread = Spread { portions, surplus }, earlier: Spread? = none, rounds = 0, span = 1
-  while spread.spare_each(tree, layout, reaches) {
-    rounds += 1
-    if earlier is some(start) and spread.repeat_since(start) { (rounds, span) = (1, 1) }
-    if rounds == span { (earlier, span) = (spread, span * 2) }
-  }
-
-  for edit list in spread.portions {
-    list.retain(it => it.amount.is_positive() and not it.rows.is_empty())
-  }
-
-  spread.portions
+  Spread { portions, surplus }
 }
 
-// Moves what it can of each portion to fewer caps. Returns true if that gave an area a surplus, as
-// hours that go to another exclusive area can, since more may then be free to move.
+// One round, which moves what it can of each portion to fewer caps. Returns true if that may have
+// given an area a surplus, as hours that go to another exclusive area can. More hours may then be
+// free to move.
 fn Spread.spare_each(edit self, tree: Tree, layout: Layout, reaches: [Reach]) -> Bool {
   var has_new_surplus = false
   for supply, reach in reaches {
@@ -71,8 +67,79 @@ fn Spread.spare_each(edit self, tree: Tree, layout: Layout, reaches: [Reach]) ->
   has_new_surplus
 }
 
+// Returns a use that has only some of this one's caps, and still counts toward each of its areas
+// that has no surplus. It takes the fewest caps, and then keeps the most areas.
+fn lighter_use(
+  tree: Tree,
+  layout: Layout,
+  reach: Reach,
+  use: [Size],
+  surplus: [Fraction],
+) -> List<Size>? {
+  effect = layout.effect(use)
+  if effect.caps.is_empty() { return none }
+
+  // The search for the best use does the work, at prices that rank uses in that way:
+  // - An area with a surplus is worth 1, and an area that this use doesn't count toward is worth 0.
+  // - One of this use's caps costs more than all of those areas are worth.
+  // - An area with no surplus is vital, and is worth more than all of those caps cost.
+  // - Any other cap costs as much as a vital area is worth.
+  // So a use that drops a vital area or takes a new cap is always worth less than this one.
+  cap_cost = Fraction(effect.toward.size + 1)
+  vital = cap_cost.times(effect.caps.size + 1)
+  var prices = layout.rows.map(row => if row is :demand(_) { zero() } else { vital.neg() })
+  for area in effect.toward {
+    prices[layout.demand_row(area)] = if surplus[area].is_positive() { one() } else { vital }
+  }
+
+  for area in effect.caps { prices[layout.cap_row(area)] = cap_cost.neg() }
+
+  best = reach.best_use(tree, prices)
+  if layout.effect(best).caps.size < effect.caps.size { best } else { none }
+}
+
+fn add_hours(edit totals: List<Fraction>, areas: [Size], hours: Fraction) {
+  for area in areas { totals[area] = totals[area].add(hours) }
+}
+
+fn add_portion(edit portions: List<Portion>, take portion: Portion) {
+  if edit portions.first_where(it => it.rows.sorted() == portion.rows.sorted()) is some(same) {
+    same.amount = same.amount.add(portion.amount)
+  } else {
+    portions.push(portion)
+  }
+}
+
+// ## Skipping rounds
+
+// Two portions can take turns, each moving just the sliver of surplus that the other left. With a
+// millionth of an hour to spare, that could go on for a billion rounds. So after each round, this
+// tries to repeat all of the moves since a checkpoint, many times over in one step.
+//
+// That only gets far if those moves are a whole cycle, which may take any number of rounds. So the
+// checkpoint is taken after 1, 2, 4, 8 rounds and so on, and that starts again after each repeat.
+type Shortcut { checkpoint: Spread? = none, rounds: Int = 0, next_checkpoint: Int = 1 }
+
+fn Shortcut.after_round(edit self, edit spread: Spread) {
+  @rounds += 1
+  if @checkpoint is some(earlier) and spread.repeat_since(earlier) {
+    (@rounds, @next_checkpoint) = (1, 1)
+  }
+
+  if @rounds == @next_checkpoint {
+    @checkpoint = spread
+    @next_checkpoint *= 2
+  }
+}
+
 // Makes all of the moves since `earlier` again, as many whole times as there are hours for. Returns
 // false if there aren't enough for once.
+//
+// That's safe even if the moves aren't a cycle. Each one takes hours of a supply to another of its
+// uses, with only some of the same caps. So no number of them changes a supply's total or adds to a
+// cap, and a surplus changes in step with the portions. The only harm would be to take more than a
+// portion has, or more than an area's surplus. Whichever of those has dropped is still at zero or
+// above, and drops by as much in each repeat, so the repeats stop before any would go below zero.
 fn Spread.repeat_since(edit self, earlier: Spread) -> Bool {
   var limits = List<Fraction>()
   for area, now in @surplus {
@@ -107,43 +174,4 @@ fn times_left(before: Fraction, now: Fraction) -> Fraction? {
 // A portion that hasn't been added yet has no hours.
 fn Spread.amount(self, supply: Size, at: Size) -> Fraction {
   if @portions[supply].get(at) is some(portion) { portion.amount } else { zero() }
-}
-
-// Returns a use that has only some of this one's caps, and still counts toward each of its areas
-// that has no surplus. It takes the fewest caps, and then keeps the most areas.
-fn lighter_use(
-  tree: Tree,
-  layout: Layout,
-  reach: Reach,
-  use: [Size],
-  surplus: [Fraction],
-) -> List<Size>? {
-  effect = layout.effect(use)
-  if effect.caps.is_empty() { return none }
-
-  // A cap outweighs all of the areas that could be dropped, and what's vital outweighs both.
-  cap_cost = Fraction(effect.toward.size + 1)
-  vital = cap_cost.times(effect.caps.size + 1)
-  var prices = layout.rows.map(row => if row is :demand(_) { zero() } else { vital.neg() })
-  for row in use {
-    prices[row] = match layout.rows[row] {
-      :demand(_) => if surplus[row].is_positive() { one() } else { vital }
-      :limit(_) => cap_cost.neg()
-    }
-  }
-
-  best = reach.best_use(tree, prices)
-  if layout.effect(best).caps.size < effect.caps.size { best } else { none }
-}
-
-fn add_hours(edit totals: List<Fraction>, areas: [Size], hours: Fraction) {
-  for area in areas { totals[area] = totals[area].add(hours) }
-}
-
-fn add_portion(edit portions: List<Portion>, take portion: Portion) {
-  if edit portions.first_where(it => it.rows.sorted() == portion.rows.sorted()) is some(same) {
-    same.amount = same.amount.add(portion.amount)
-  } else {
-    portions.push(portion)
-  }
 }

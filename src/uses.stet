@@ -25,6 +25,11 @@ pub fn Layout.new(tree: Tree) -> Layout {
   Layout { rows, cap_rows }
 }
 
+pub fn Layout.demand_row(self, area: Size) -> Size { area }
+
+// The area has to have a cap.
+pub fn Layout.cap_row(self, area: Size) -> Size { @cap_rows[area] }
+
 pub fn Layout.effect(self, use: [Size]) -> Effect {
   first_cap = @rows.size - @cap_rows.size
   Effect {
