@@ -11,7 +11,7 @@ part proofs/bound
 import ./auditor { Entry, Outcome, Share }
 import ./fraction { Fraction, Grain, one, zero }
 import ./planner { Scheme, Work }
-import ./requirements { Tree, exact, in_grains }
+import ./requirements { Tree }
 import ./route { Route, Stop }
 import ./rules
 import ./work_log

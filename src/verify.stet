@@ -152,12 +152,12 @@ fn is_lawful_outcome(tree: Tree, outcome: Outcome) -> Bool {
 fn is_lawful_share(tree: Tree, entry: Entry, share: Share) -> Bool {
   share.hours.is_positive()
     and share.toward.count(name => tree.is_exclusive(name)) <= 1
-    and is_within_reach(tree, entry, share)
+    and counts_where_it_may(tree, entry, share)
 }
 
 // Returns true if the share counts toward distinct areas that can share an hour, each of which is
 // at or above an area that the entry names and whose caps the share has used.
-fn is_within_reach(tree: Tree, entry: Entry, share: Share) -> Bool {
+fn counts_where_it_may(tree: Tree, entry: Entry, share: Share) -> Bool {
   claim if result { rules.is_within_reach(tree, entry, share) }
   claim if result { rules.keeps_exclusives_apart(tree, share) }
 

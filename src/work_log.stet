@@ -80,10 +80,6 @@ pub fn check_and_sort(tree: Tree, log: [Entry]) -> List<Entry> {
 pub fn sort_by_id(log: [Entry]) -> List<Entry> {
   claim succeeds == has_good_ids(log)
   claim if succeeds { is_permutation(result, log) }
-  claim if succeeds {
-    every at in 1..result.size { result[at - 1].id < result[at].id }
-  }
-
   claim if succeeds { ids_rise(result) }
 
   entries = log.sorted_by(entry => entry.id[..])
