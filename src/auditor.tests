@@ -1,23 +1,6 @@
 import ./requirements { exact }
-
-fn area(name: Str, hours: Hours, take subareas: List<Requirement> = []) -> Requirement {
-  Requirement { name, hours, subareas }
-}
-
-fn exclusive(name: Str, hours: Hours, take subareas: List<Requirement> = []) -> Requirement {
-  Requirement { name, hours, subareas, exclusive: true }
-}
-
-fn capped(cap: Hours, take requirement: Requirement) -> Requirement {
-  Requirement { ..requirement, prior_cap: cap }
-}
-
-fn worked(id: Str, hours: Hours, areas: Str) -> Entry {
-  Entry { id, hours, areas: areas.words().map(name => "{name}"), signed: true, prior: false }
-}
-
-fn prior(id: Str, hours: Hours, areas: Str) -> Entry {
-  Entry { ..worked(id, hours, areas), prior: true }
+import ./samples {
+  DrawnArea, DrawnEntry, area, capped, drawn_log, drawn_tree, exclusive, prior, worked,
 }
 
 // Returns the hours that each requirement gets.
@@ -154,29 +137,10 @@ test "empty input and the largest hours" {
   expect "{result.filled()}" == "18446744073709.551614"
 }
 
-data DrawnArea { hours: Hours, exclusive: Bool, prior_cap: Hours? }
-data DrawnEntry { hours: Hours, minutes: Minutes, names: [Bool; 4], prior: Bool }
-
 // An audit checks itself, so what could go wrong at these sizes is a panic.
 test "hours of any size are audited" (areas: [DrawnArea; 4], drawn: List<DrawnEntry>) {
-  written = List.filled_by(4, at => Requirement {
-    name: "{at}",
-    hours: areas[at].hours,
-    exclusive: areas[at].exclusive,
-    prior_cap: areas[at].prior_cap,
-  })
-
-  tree = Tree([Requirement { ..written[0], subareas: [written[1], written[2]] }, written[3]])
-  log = List.filled_by(drawn.size, id => Entry {
-    id: "{id}",
-    hours: drawn[id].hours,
-    minutes: drawn[id].minutes,
-    areas: [0, 1, 2, 3].filter(at => drawn[id].names[at]).map(at => "{at}"),
-    signed: true,
-    prior: drawn[id].prior,
-  })
-
-  result = audit(tree, log)
+  log = drawn_log(drawn).map(entry => Entry { ..entry, signed: true })
+  result = audit(drawn_tree(areas), log)
   expect result.filled().add(result.shortfall()) == fraction.total(areas, it => exact(it.hours))
   expect result.qualifies() == result.standings.all(it => not it.required.exceeds(it.counted))
 }

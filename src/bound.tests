@@ -1,17 +1,4 @@
-import ./requirements { Requirement }
-
-fn tree() -> Tree {
-  wiring = Requirement { name: "wiring", hours: 8, prior_cap: 3 }
-  Tree([
-    Requirement { name: "electrical", hours: 0, exclusive: true, prior_cap: 5, subareas: [wiring] },
-    Requirement { name: "plumbing", hours: 8, exclusive: true },
-    Requirement { name: "safety", hours: 0 },
-  ])
-}
-
-fn entry(signed: Bool = true, prior: Bool = false) -> Entry {
-  Entry { id: "1", hours: 10, areas: ["wiring", "plumbing"], signed, prior }
-}
+import ./samples { entry, tree }
 
 fn prices(rewards: [Int], charges: [Int], denominator: Int = 1) -> List<Price> {
   List.filled_by(4, at => Price {

@@ -1,16 +1,5 @@
-import ./auditor { Entry, Hours, Minutes, Requirement }
-
-fn area(name: Str, hours: Hours, take subareas: List<Requirement> = []) -> Requirement {
-  Requirement { name, hours, subareas }
-}
-
-fn exclusive(name: Str, hours: Hours, take subareas: List<Requirement> = []) -> Requirement {
-  Requirement { name, hours, subareas, exclusive: true }
-}
-
-fn worked(id: Str, hours: Hours, areas: Str) -> Entry {
-  Entry { id, hours, areas: areas.words().map(name => "{name}"), signed: true, prior: false }
-}
+import ./auditor { Hours, Requirement }
+import ./samples { DrawnArea, DrawnEntry, area, drawn_log, drawn_tree, exclusive, worked }
 
 fn to_work(requirements: [Requirement], log: [Entry]) -> Text {
   auditor.plan(Tree(requirements), log).targets.map(it => "{it.name} {it.to_work}").join(", ")
@@ -57,28 +46,9 @@ test "with no requirements, there's nothing to work" {
   expect auditor.plan(Tree([]), [worked("1", 8, "")]).total == zero()
 }
 
-data DrawnArea { hours: Hours, exclusive: Bool, prior_cap: Hours? }
-data DrawnEntry { hours: Hours, minutes: Minutes, names: [Bool; 4], signed: Bool, prior: Bool }
-
 // A plan checks itself, so what could go wrong at these sizes is a panic.
 test "hours of any size are planned" (areas: [DrawnArea; 4], drawn: List<DrawnEntry>) {
-  written = List.filled_by(4, at => Requirement {
-    name: "{at}",
-    hours: areas[at].hours,
-    exclusive: areas[at].exclusive,
-    prior_cap: areas[at].prior_cap,
-  })
-
-  tree = Tree([Requirement { ..written[0], subareas: [written[1], written[2]] }, written[3]])
-  log = List.filled_by(drawn.size, id => Entry {
-    id: "{id}",
-    hours: drawn[id].hours,
-    minutes: drawn[id].minutes,
-    areas: [0, 1, 2, 3].filter(at => drawn[id].names[at]).map(at => "{at}"),
-    signed: drawn[id].signed,
-    prior: drawn[id].prior,
-  })
-
+  (tree, log) = (drawn_tree(areas), drawn_log(drawn))
   result = auditor.plan(tree, log)
   audit = auditor.audit(tree, log)
   expect result.total.is_zero() == audit.qualifies() and not result.total.exceeds(audit.shortfall())

@@ -1,18 +1,6 @@
-import ./auditor { Fraction, Requirement, Standing }
+import ./auditor { Standing }
+import ./samples { entry, tree }
 import ./tally
-
-fn tree() -> Tree {
-  wiring = Requirement { name: "wiring", hours: 8, prior_cap: 3 }
-  Tree([
-    Requirement { name: "electrical", hours: 0, exclusive: true, prior_cap: 5, subareas: [wiring] },
-    Requirement { name: "plumbing", hours: 8, exclusive: true },
-    Requirement { name: "safety", hours: 0 },
-  ])
-}
-
-fn entry(signed: Bool = true, prior: Bool = false) -> Entry {
-  Entry { id: "1", hours: 10, areas: ["wiring", "plumbing"], signed, prior }
-}
 
 fn share(hours: Int, take toward: List<Text>, take caps: List<Text> = []) -> Share {
   Share { hours: Fraction(hours), toward, caps }
