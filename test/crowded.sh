@@ -2,6 +2,7 @@
 # Runs the built program, $PROGRAM, on logs of an ordinary size whose entries compete for many areas
 # and caps. Each takes a few seconds at most, and a solver that stalls on ties takes minutes.
 set -eu
+functions=$(cat "$(dirname "$0")/generate.awk")
 
 # try SEED REQUIREMENTS ENTRIES NAMES STEP SIZES PRIOR
 #
@@ -11,21 +12,7 @@ set -eu
 try() {
   echo "$*"
   awk -v seed="$1" -v areas="$2" -v entries="$3" -v names="$4" -v step="$5" -v sizes="$6" \
-    -v earlier="$7" '
-    # Each awk has its own rand(), and these logs have to be the same everywhere.
-    function chance() { seed = seed * 16807 % 2147483647; return seed / 2147483647 }
-    function below(n) { return int(chance() * n) }
-
-    function list(above,    a, text) {
-      for (a = 0; a < areas; a++) {
-        if (parent[a] != above) continue
-        text = text (text ? "," : "") sprintf("{\"name\": \"n%d\", \"hours\": %.6f, ", a, required[a]) \
-          sprintf("\"prior_cap\": %.6f, \"exclusive\": %s, ", cap[a], exclusive[a] ? "true" : "false") \
-          "\"subareas\": " list(a) "}"
-      }
-      return "[" text "]"
-    }
-
+    -v earlier="$7" "$functions"'
     BEGIN {
       for (a = 0; a < areas; a++) {
         parent[a] = a < 3 ? -1 : below(a < areas / 3 ? a : areas / 3)
@@ -45,7 +32,7 @@ try() {
         printf "e%d,%.6f,%s,yes,%d\n", i, hours, named, prior > "log.csv"
       }
 
-      print list(-1) > "requirements.json"
+      print list(-1, 6) > "requirements.json"
     }'
 
   timeout 60 "$PROGRAM" requirements.json log.csv > report

@@ -2,6 +2,7 @@
 # Runs the built program, $PROGRAM, on plans for 20 requirements and 2,000 entries. Each takes a few
 # seconds at most. Then it works each plan's hours where it says, and has the report confirm them.
 set -eu
+functions=$(cat "$(dirname "$0")/generate.awk")
 
 # try SEED BRANCHES NAMES PRIOR EXTRA
 #
@@ -9,32 +10,18 @@ set -eu
 # prior credit. A requirement is EXTRA times what one way of using the entries adds up to.
 try() {
   echo "$*"
-  awk -v seed="$1" -v branches="$2" -v names="$3" -v earlier="$4" -v extra="$5" '
-    # Each awk has its own rand(), and these logs have to be the same everywhere.
-    function chance() { seed = seed * 16807 % 2147483647; return seed / 2147483647 }
-    function below(n) { return int(chance() * n) }
-
-    function list(above,    a, text) {
-      for (a = 0; a < 20; a++) {
-        if (parent[a] != above) continue
-        text = text (text ? "," : "") \
-          sprintf("{\"name\": \"n%d\", \"hours\": %.2f, ", a, required[a] * extra) \
-          sprintf("\"prior_cap\": %.2f, \"exclusive\": %s, ", cap[a], exclusive[a] ? "true" : "false") \
-          "\"subareas\": " list(a) "}"
-      }
-      return "[" text "]"
-    }
-
+  awk -v seed="$1" -v areas=20 -v branches="$2" -v names="$3" -v earlier="$4" -v extra="$5" \
+    "$functions"'
     BEGIN {
-      for (a = 0; a < 20; a++) {
+      for (a = 0; a < areas; a++) {
         parent[a] = a ? int((a - 1) / branches) : -1
         exclusive[a] = a % 5 > 0
       }
 
       print "id,hours,areas,signed,prior" > "log.csv"
       for (i = 1; i <= 2000; i++) {
-        hours = (1 + below(32)) / 4; prior = chance() < earlier; own = below(20); named = "n" own
-        for (n = below(names); n > 0; n--) named = named ";n" below(20)
+        hours = (1 + below(32)) / 4; prior = chance() < earlier; own = below(areas); named = "n" own
+        for (n = below(names); n > 0; n--) named = named ";n" below(areas)
         for (a = own; a >= 0; a = parent[a]) {
           if (a == own || !exclusive[a]) required[a] += hours
           cap[a] += hours * prior
@@ -42,7 +29,8 @@ try() {
         printf "e%d,%.2f,%s,%d,%d\n", i, hours, named, (i % 50 > 0), prior > "log.csv"
       }
 
-      print list(-1) > "requirements.json"
+      for (a = 0; a < areas; a++) required[a] *= extra
+      print list(-1, 2) > "requirements.json"
     }'
 
   # This limit leaves room for a slow machine.
