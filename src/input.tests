@@ -109,7 +109,7 @@ test "a time can't be longer than the largest decimal" {
   expect row_error("1,{cell},a,yes,no") == bad_time
 }
 
-test "hours with no colon are read as they were before times" {
+test "hours with no colon are read as a decimal, or refused as one" {
   expect ["7.30", "+5", "-0", ".5", "5.", "7.5000000", "1E-2"].map(it => "{length_of(it)}")
     == ["7.3", "5", "0", "0.5", "5", "7.5", "0.01"]
   expect row_error("1,1e3,a,yes,no")

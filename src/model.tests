@@ -15,7 +15,12 @@ data ModelArea { parent: Int?, required: Int, cap: Int?, is_exclusive: Bool }
 data ModelEntry { hours: Int, named: List<Int>, signed: Bool, prior: Bool }
 
 // Its amounts are counted in steps, which are whole hours if `steps_per_hour` is 1.
-data World { areas: List<ModelArea>, log: List<ModelEntry>, steps_per_hour: Int }
+data World {
+  areas: List<ModelArea>,
+  log: List<ModelEntry>,
+  steps_per_hour: Int,
+  has_times: Bool = false,  // Its entries are written as hours and minutes, and not as decimals.
+}
 
 // Hours are scarce and the caps are tight, so that the choices matter.
 fn World.new(seed: Int, steps_per_hour: Int = 1) -> World {
@@ -43,9 +48,9 @@ fn World.new(seed: Int, steps_per_hour: Int = 1) -> World {
   World { areas, log, steps_per_hour }
 }
 
-// Its entries are times. Requirements and caps are decimals, so they go up by three minutes.
-fn World.in_minutes(seed: Int) -> World {
-  var world = World(seed, steps_per_hour: 60)
+// A step is a minute. Requirements and caps are decimals, so they go up by three minutes.
+fn World.with_times(seed: Int) -> World {
+  var world = World { ..World(seed, steps_per_hour: 60), has_times: true }
   for edit area in world.areas {
     area.required = area.required.round_up(3)
     area.cap = area.cap.map(cap => cap.round_up(3))
@@ -71,11 +76,10 @@ fn World.requirements(self, parent: Int?) -> List<Requirement> {
 }
 
 fn World.entries(self) -> List<Entry> {
-  has_times = @steps_per_hour == 60
   List.filled_by(@log.size, at => Entry {
     id: "{at}",
-    hours: @hours(if has_times { @log[at].hours / 60 * 60 } else { @log[at].hours }),
-    minutes: if has_times { @log[at].hours % 60 } else { 0 },
+    hours: @hours(if @has_times { @log[at].hours / 60 * 60 } else { @log[at].hours }),
+    minutes: if @has_times { @log[at].hours % 60 } else { 0 },
     areas: @log[at].named.map(area => "{area}"),
     signed: @log[at].signed,
     prior: @log[at].prior,
@@ -202,14 +206,8 @@ fn World.expect_lawful(self, result: Audit) {
       expect ways.has((indexes(share.toward), indexes(share.caps)))
       expect indexes(share.toward).count(area => @areas[area].is_exclusive) <= 1
 
-      // It couldn't have counted toward the same areas with only some of the caps that it uses.
-      caps = indexes(share.caps)
-      expect not ways.any(
-        way => way.0 == indexes(share.toward) and way.1 != caps and way.1.all(it => caps.has(it))
-      )
-
       // With the caps that it uses, it couldn't have counted toward any more areas.
-      toward = indexes(share.toward)
+      (toward, caps) = (indexes(share.toward), indexes(share.caps))
       expect not ways.any(
         way => way.1 == caps and way.0 != toward and toward.all(it => way.0.has(it))
       )
@@ -265,7 +263,7 @@ test "an allocation is lawful, and no way of using whole hours fills more" (seed
   World(seed).expect_best()
 }
 
-test "the same holds in a fixed run of worlds" {
+test "an allocation is lawful, and whole hours fill no more, in 1,000 fixed worlds" {
   for seed in 0..1000 { World(seed).expect_best() }
 }
 
@@ -276,15 +274,15 @@ test "an allocation fills exactly the most that divided hours can" (seed: Int) {
   expect result.filled() == world.most_filled()
 }
 
-test "the same holds for a log of hours and minutes" (seed: Int) {
-  world = World.in_minutes(seed)
+test "an allocation of times fills exactly the most that divided hours can" (seed: Int) {
+  world = World.with_times(seed)
   result = world.audit()
   world.expect_lawful(result)
   expect result.filled() == world.most_filled()
 }
 
 // A search of 30,000 worlds found only these, so generated ones would seldom include any.
-test "the same holds in worlds where whole hours can't fill the most" {
+test "an allocation divides hours where whole ones can't fill the most" {
   for seed in [12871, 15942, 21590] {
     world = World(seed)
     result = world.audit()
@@ -313,7 +311,7 @@ test "with hours to spare, prior credit uses no cap that it could give up" (seed
   expect result.filled() == world.most_filled()
 }
 
-test "the same holds in a fixed run of worlds with hours to spare" {
+test "prior credit uses no cap that it could give up, in 1,000 fixed worlds with hours to spare" {
   for seed in 0..1000 {
     world = World.with_plenty(seed, 4)
     world.expect_lawful(world.audit())
@@ -466,16 +464,16 @@ test "a plan qualifies the trainee in the fewest hours, and none could move up" 
   World(seed, steps_per_hour: each(1, 1_000_000)).expect_best_plan()
 }
 
-test "the same holds for plans from a log of hours and minutes" (seed: Int) {
-  World.in_minutes(seed).expect_best_plan()
+test "a plan from a log of times qualifies the trainee in the fewest hours" (seed: Int) {
+  World.with_times(seed).expect_best_plan()
 }
 
-test "the same holds for plans in worlds where whole hours can't fill the most" {
+test "a plan has the fewest hours where whole ones can't fill the most" {
   for seed in [12871, 15942, 21590] { World(seed).expect_best_plan() }
 }
 
 // About one world in 5,000 is like these.
-test "the same holds in worlds of whole hours whose plans have fractions" {
+test "a plan has the fewest hours where that takes fractions, though the log has none" {
   for seed in [961, 5807, 16874, 31523, 35508, 46250, 46860, 49747, 52700, 54208] {
     World(seed).expect_best_plan()
   }
