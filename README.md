@@ -67,8 +67,8 @@ the log may be allocated afresh, so the plan need not match the report's Short c
   its subareas may be worked anywhere in it. Hours are only put in a subarea if they wouldn't do in
   the area above.
 - **At least** is the fewest new hours that have to be worked there, however much is worked
-  elsewhere. Where it's below "To work", other placements would qualify the trainee too, though
-  perhaps with more hours in all.
+  elsewhere, so it's never more than "To work" and doesn't depend on ties. Where it's below "To
+  work", other placements would qualify the trainee too, though perhaps with more hours in all.
 - **Hours still to work** is the sum of the top-level rows. It's 0 just when the trainee qualifies.
 - **The last line** is only there if an entry is unsigned, even one with no hours. Prior credit
   stays under its caps in that total too.

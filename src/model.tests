@@ -1,6 +1,6 @@
 // Compares the library with a slow model, which lists every way of using an hour. It then tries
 // them all on each whole hour, or divides the hours among them as finely as it takes. The model is
-// written from SPEC.md and NOTES.md, and uses none of the library's rules.
+// written from SPEC.md, README.md and NOTES.md, and uses none of the library's rules.
 import random
 import ./auditor { Audit, Entry, Hours, Outcome, Plan, Requirement, Share, Tree, audit, plan }
 import ./fraction { Fraction, total, zero }

@@ -1,5 +1,6 @@
-// The rules of SPEC.md and NOTES.md, in the words that claims use. None of this runs, and it shares
-// no code with the solver or the checks. Hours are counted in grains, as fraction.stet explains.
+// The rules of SPEC.md, README.md and NOTES.md, in the words that claims use. None of this runs,
+// and it shares no code with the solver or the checks. Hours are counted in grains, as
+// fraction.stet explains.
 import ./auditor { Audit, Entry, Outcome, Share, Target }
 import ./fraction { Fraction, Grain }
 import ./planner { Scheme, Work }
